@@ -1,0 +1,60 @@
+// One cell of the ground, and how two views of it compare.
+import json { Json }
+
+pub type Sky = clear | cloudy
+pub Sky is Json
+
+// What a scene shows of each cell of a tile, row by row. It's none outside the scene's footprint.
+pub type Mask = List<Sky?>
+
+// Names a scene. Many cells share one Source.
+pub data Source { scene: Text, captured: Moment }
+
+pub type Cell = empty | filled(Sky, Frozen<Source>)
+
+// How good a view of a cell is, whichever scene it comes from.
+pub type Grade = empty | cloudy(Moment) | clear(Moment)
+
+pub table grade_of(sky: Sky?, captured: Moment) -> Grade {
+  none          | _ => :empty
+  some(:cloudy) | _ => :cloudy(captured)
+  some(:clear)  | _ => :clear(captured)
+}
+
+pub fn Cell.grade(self) -> Grade {
+  match self {
+    :empty => :empty
+    :filled(sky, source) => grade_of(sky, source.captured)
+  }
+}
+
+// Clear beats cloudy, which beats nothing. Under the same sky the newer view wins, and a tie is no
+// win.
+pub fn Grade.beats(self, other: Grade) -> Bool {
+  match (self, other) {
+    (:clear(captured), :clear(rival)) | (:cloudy(captured), :cloudy(rival)) => captured > rival
+    (:clear(_), _) | (:cloudy(_), :empty) => true
+    (:cloudy(_), :clear(_)) | (:empty, _) => false
+  }
+}
+
+// What the cell becomes when a helper reports that `source` saw it under `sky`.
+pub fn Cell.merged(self, sky: Sky?, source: Frozen<Source>) -> Cell {
+  if sky is some(seen) and grade_of(seen, source.captured).beats(@grade()) {
+    return :filled(seen, source)
+  }
+
+  self
+}
+
+// Two helpers leave the same cell whichever finishes first, if their scenes' times differ.
+pub proof fn order_is_ignored(
+  cell: Cell,
+  sky_a: Sky?,
+  a: Frozen<Source>,
+  sky_b: Sky?,
+  b: Frozen<Source>,
+) {
+  require a.captured != b.captured
+  claim cell.merged(sky_a, a).merged(sky_b, b) == cell.merged(sky_b, b).merged(sky_a, a)
+}

@@ -1,0 +1,51 @@
+// A tile is a square of the mosaic. Its cells only change by `merge`.
+import ./cells { Cell, Mask, Source }
+
+// How many cells a tile has along each side.
+pub type TileSize = Int where 1 <= it <= 1024
+
+// The cells are row by row.
+pub type Tile { pub readonly cells: List<Cell> }
+  claim every method { never_worse((old self).cells, @cells) }
+
+// A filled cell stays filled, and a clear cell is never replaced by a cloudy or an older one.
+pub spec fn never_worse(was: [Cell], now: [Cell]) -> Bool {
+  now.size == was.size and every i in 0..was.size {
+    match was[i] {
+      :empty => true
+      :filled(:cloudy, _) => now[i] is :filled(_, _)
+      :filled(:clear, earlier) =>
+        now[i] is :filled(:clear, later) and later.captured >= earlier.captured
+    }
+  }
+}
+
+pub fn Tile.empty(size: TileSize) -> Tile { Tile { cells: List.filled(size * size, Cell.empty) } }
+
+// Takes each cell where a helper's answer beats the tile, and returns how many there were.
+pub fn Tile.merge(edit self, source: Frozen<Source>, found: Mask) -> Size {
+  require found.size == @cells.size
+
+  claim every i in 0..found.size { @cells[i] == (old @cells)[i].merged(found[i], source) }
+
+  // A cell that changes names this scene, with the sky that the helper found there.
+  claim every i in 0..found.size {
+    @cells[i] == (old @cells)[i] or (found[i] is some(sky) and @cells[i] == :filled(sky, source))
+  }
+
+  // No clear view is wasted.
+  claim every i in 0..found.size {
+    if found[i] is some(:clear) {
+      @cells[i] is :filled(:clear, kept) and kept.captured >= source.captured
+    }
+  }
+
+  var replaced: Size = 0
+  for i, sky in found {
+    cell = @cells[i].merged(sky, source)
+    if cell.grade() != @cells[i].grade() { replaced += 1 }
+    @cells[i] = cell
+  }
+
+  replaced
+}
