@@ -22,6 +22,8 @@ pub spec fn never_worse(was: [Cell], now: [Cell]) -> Bool {
 
 pub fn Tile.empty(size: TileSize) -> Tile { Tile { cells: List.filled(size * size, Cell.empty) } }
 
+pub fn Tile.of(take shown: List<Cell>) -> Tile { Tile { cells: shown } }
+
 // Takes each cell where a helper's answer beats the tile, and returns how many there were.
 pub fn Tile.merge(edit self, source: Frozen<Source>, found: Mask) -> Size {
   require found.size == @cells.size

@@ -1,0 +1,78 @@
+// A tile as it's published: a legend of sources, and each cell's position in that legend.
+import json { Json }
+import ./cells { Cell, Sky, Source }
+import ./tiles { Tile, TileSize }
+
+data TileFile is Json { size: TileSize, sources: List<Entry>, cells: List<Size?> }
+data Entry is Json { scene: Text, captured: Moment, sky: Sky }
+
+pub data Damaged { reason: Text }
+
+// Whether the file gives this cell the right scene, capture time and sky, or null if it's empty.
+spec fn names(sources: [Entry], position: Size?, cell: Cell) -> Bool {
+  match cell {
+    :empty => position is none
+    :filled(sky, source) => position is some(at)
+      and at < sources.size
+      and sources[at].sky == sky
+      and sources[at].scene == source.scene
+      and sources[at].captured == source.captured
+  }
+}
+
+fn Entry.describes(self, sky: Sky, source: Source) -> Bool {
+  @captured == source.captured and @sky == sky and @scene == source.scene
+}
+
+fn TileFile.of(tile: Tile, size: TileSize) -> TileFile {
+  claim result.cells.size == tile.cells.size
+  claim every i in 0..tile.cells.size { names(result.sources, result.cells[i], tile.cells[i]) }
+
+  var sources = List<Entry>(), positions = List<Size?>()
+  for cell in tile.cells {
+    match cell {
+      :empty => positions.push(none)
+      :filled(sky, source) => {
+        known = sources.find_where(entry => entry.describes(sky, source.value))
+        positions.push(known else sources.size)
+        if known is none {
+          sources.push(Entry { scene: source.scene, captured: source.captured, sky })
+        }
+      }
+    }
+  }
+
+  TileFile { size, sources, cells: positions }
+}
+
+fn TileFile.tile(self) -> Tile {
+  claim if succeeds {
+    result.cells.size == @cells.size
+      and every i in 0..@cells.size { names(@sources, @cells[i], result.cells[i]) }
+  }
+
+  legend = @sources.map(entry => {
+    Cell.filled(entry.sky, Frozen.of(Source { scene: entry.scene, captured: entry.captured }))
+  })
+
+  var shown = List<Cell>()
+  for position in @cells {
+    match position {
+      none => shown.push(:empty)
+      some(at) => shown.push(legend.get(at) else fail Damaged { reason: "it has no source {at}" })
+    }
+  }
+
+  Tile.of(shown)
+}
+
+pub fn encode(tile: Tile, size: TileSize) -> Text { json.encode(TileFile.of(tile, size)) + "\n" }
+
+pub fn decode(contents: [u8], size: TileSize) -> Tile {
+  file = json.decode_strict<TileFile>(contents) catch e { fail Damaged { reason: "{e}" } }
+  if file.size != size or file.cells.size != size * size {
+    fail Damaged { reason: "it isn't {size} by {size} cells" }
+  }
+
+  file.tile()
+}
