@@ -1,0 +1,74 @@
+// Reads a scene's file, and cuts the scene into pieces.
+import json { Json }
+import ./cells { Mask, Source }
+import ./masks
+import ./pieces { Piece, Place, Window }
+import ./tiles { TileSize }
+
+// x and y are the mask's top left cell on the grid.
+pub type Scene { pub readonly captured: Moment, x: u32, y: u32, mask: Rows }
+Scene is Json
+
+type Rows = List<Text>
+  where is_rectangle(it), "must be rows of one length, made of . (clear), # (cloud) and - (outside)"
+
+pub data Invalid { reason: Text }
+
+// How far the satellite's clock may be ahead of ours.
+const clock_leeway = 1h
+
+fn is_rectangle(rows: [Text]) -> Bool {
+  first = rows.first() else return false
+  not first.is_empty() and rows.all(row => row.size == first.size and masks.is_row(row))
+}
+
+// Other fields are allowed, since helpers read this file too, and may need to find the imagery.
+pub fn parse(contents: [u8]) -> Scene {
+  json.decode_strict<Scene>(contents, ignores_unknown_names: true) catch e {
+    fail Invalid { reason: "{e}" }
+  }
+}
+
+// A scene with a wrong date in the future would hold its cells against every real one.
+pub fn Scene.is_from_future(self, now: Moment) -> Bool { @captured > now + clock_leeway }
+
+// Returns a piece for each tile that the footprint touches.
+pub fn Scene.cut(self, name: Str, size: TileSize) -> List<Piece> {
+  source = Frozen.of(Source { scene: name, captured: @captured })
+  var found = List<Piece>()
+  for (y, height) in spans(@y, @mask.size, size) {
+    for (x, width) in spans(@x, @mask[0].size, size) {
+      window = Window { x, y, width, height }
+      rough = @mask_of_tile(window, size)
+      if rough.all(sky => sky is none) { continue }
+      place = Place { column: x / size, row: y / size }
+      found.push(Piece { source, place, tile_size: size, window, rough })
+    }
+  }
+
+  found
+}
+
+// Splits a run of cells at the tiles' edges, and returns each part's start and length.
+fn spans(start: Int, length: Size, size: TileSize) -> List<(Int, Size)> {
+  end = start + length
+  var parts = List<(Int, Size)>(), from = start
+  while from < end {
+    to = min(end, (from / size + 1) * size)
+    parts.push((from, to - from))
+    from = to
+  }
+
+  parts
+}
+
+fn Scene.mask_of_tile(self, window: Window, size: TileSize) -> Mask {
+  var rough: Mask = List.filled(size * size, none)
+  for y in window.y..window.y + window.height {
+    row = @mask[y - @y]
+    first = pieces.cell_index(window.x, y, size)
+    for i in 0..window.width { rough[first + i] = masks.sky_of(row[window.x - @x + i]) }
+  }
+
+  rough
+}
