@@ -38,6 +38,11 @@ pub fn Grade.beats(self, other: Grade) -> Bool {
   }
 }
 
+// Whether it's worth a helper's time to replace `other`. Newer cloud in place of cloud isn't.
+pub fn Grade.improves(self, other: Grade) -> Bool {
+  @beats(other) and (self is :clear(_) or other is :empty)
+}
+
 // What the cell becomes when a helper reports that `source` saw it under `sky`.
 pub fn Cell.merged(self, sky: Sky?, source: Frozen<Source>) -> Cell {
   if sky is some(seen) and grade_of(seen, source.captured).beats(@grade()) {

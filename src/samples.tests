@@ -1,5 +1,6 @@
 // Short ways to write scenes and tiles in tests.
 import ./cells { Cell, Mask, Source }
+import ./pieces { Piece, Place, Window }
 
 pub fn source(scene: Str, day: Int) -> Frozen<Source> {
   Frozen.of(Source { scene, captured: Moment.epoch() + 24h * day })
@@ -12,6 +13,17 @@ pub fn mask(marks: Str) -> Mask {
     '#' => some(cells.Sky.cloudy)
     else => none
   })
+}
+
+// A piece for a tile of 2 by 2 cells in the top row of the grid.
+pub fn piece(scene: Str, day: Int, marks: Str, column: Int = 0) -> Piece {
+  Piece {
+    source: source(scene, day),
+    place: Place { column, row: 0 },
+    tile_size: 2,
+    window: Window { x: column * 2, y: 0, width: 2, height: 2 },
+    rough: mask(marks),
+  }
 }
 
 // Gives each cell's scene, in capitals if it's clear, or "-" if it has none.

@@ -1,0 +1,104 @@
+// A contest is one tile, and the pieces that compete for its cells. A rough mask is only a promise,
+// so a piece stays in the contest until the tile itself has beaten it.
+import ./cells { Cell, Mask }
+import ./pieces { Piece }
+import ./tiles { Tile }
+
+// A stopping piece has been canceled, but its helper hasn't exited yet.
+pub type Stage = waiting | running | stopping
+
+pub data Entrant { piece: Piece, stage: Stage = :waiting, failures: Size = 0 }
+
+// How a helper ended.
+pub type Outcome = corrected(Mask) | stopped | failed
+
+// What became of its piece.
+pub type Fate = merged(replaced: Size) | kept | given_up
+
+pub const max_tries = 3
+
+// The entrants are keyed by their scenes' names.
+pub type Contest { pub readonly tile: Tile, pub readonly entrants: Map<Text, Entrant> = Map() }
+  // Only a helper's answer changes the tile. Until then, a piece that may be needed is kept.
+  claim every method except [finish] {
+    @tile == (old self).tile and every scene, entrant in (old self).entrants {
+      is_beaten(entrant.piece, @tile.cells) or @entrants.get(scene)?.piece == entrant.piece
+    }
+  }
+
+// The tile is clear and at least as new wherever the piece looks clear, and has no hole for it.
+spec fn is_beaten(piece: Piece, shown: [Cell]) -> Bool {
+  shown.size == piece.rough.size and every i in 0..shown.size {
+    match piece.rough[i] {
+      none => true
+      some(:cloudy) => shown[i] is :filled(_, _)
+      some(:clear) => shown[i] is :filled(:clear, rival) and rival.captured >= piece.source.captured
+    }
+  }
+}
+
+fn would_improve(piece: Piece, shown: [Cell]) -> Bool {
+  require shown.size == piece.rough.size
+  claim result == not is_beaten(piece, shown)
+
+  for i, cell in shown {
+    if piece.promise(i).improves(cell.grade()) { return true }
+  }
+
+  false
+}
+
+pub fn Contest.new(take tile: Tile) -> Contest { Contest { tile } }
+
+pub fn Contest.add(edit self, take piece: Piece) {
+  require not @entrants.has(piece.source.scene)
+
+  scene = copy piece.source.scene
+  @entrants[scene] = Entrant { piece }
+}
+
+// Drops the waiting pieces that the tile has beaten, and returns their scenes.
+pub fn Contest.drop_beaten(edit self) -> List<Text> {
+  beaten = @entrants.filter_map((scene, entrant) => {
+    is_done = entrant.stage is :waiting and not would_improve(entrant.piece, @tile.cells)
+    if is_done { some(copy scene) } else { none }
+  })
+
+  for scene in beaten { @entrants.swap_remove(scene) }
+  beaten
+}
+
+pub fn Contest.start(edit self, scene: Str) {
+  require @entrants.get(scene)?.stage == :waiting
+
+  @entrants[scene].stage = :running
+}
+
+// Records that a piece's helper has exited.
+pub fn Contest.finish(edit self, scene: Str, outcome: Outcome) -> Fate {
+  require @entrants.has(scene)
+
+  claim tiles.never_worse((old @tile).cells, @tile.cells)
+  claim outcome is :corrected(_) or @tile == old @tile
+
+  // Its rivals all stay, and so does the piece itself if it was only canceled.
+  claim every other: Text {
+    other == scene or @entrants.get(other) == (old @entrants).get(other)
+  }
+
+  claim if outcome is :stopped { @entrants.get(scene)?.piece == (old @entrants)[scene].piece }
+
+  edit entrant = @entrants[scene]
+  entrant.stage = :waiting
+  fate: Fate = match outcome {
+    :corrected(found) => :merged(@tile.merge(entrant.piece.source, found))
+    :stopped => :kept
+    :failed => {
+      entrant.failures += 1
+      if entrant.failures < max_tries { :kept } else { :given_up }
+    }
+  }
+
+  if fate is not :kept { @entrants.swap_remove(scene) }
+  fate
+}
