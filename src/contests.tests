@@ -1,15 +1,4 @@
-import ./samples { mask, picture, piece }
-
-fn contest_of(entering: [Piece]) -> Contest {
-  var contest = Contest.new(Tile.empty(2))
-  for entry in entering { contest.add(entry) }
-  contest
-}
-
-fn Contest.correct(edit self, scene: Str, marks: Str) {
-  @start(scene)
-  _ = @finish(scene, :corrected(mask(marks)))
-}
+import ./samples { contest_of, correct, mask, picture, piece }
 
 test "a fallback is kept while its rival runs, and dropped once the rival proves clear" {
   var contest = contest_of([piece("a", 1, "...."), piece("b", 2, "....")])
@@ -21,15 +10,15 @@ test "a fallback is kept while its rival runs, and dropped once the rival proves
 
 test "one cell of unexpected cloud keeps just the fallbacks that are clear there" {
   var contest = contest_of([piece("a", 1, "...."), piece("b", 2, "...#"), piece("c", 3, "....")])
-  contest.correct("c", "...#")
+  correct(edit contest, "c", "...#")
   expect contest.drop_beaten() == ["b"]
-  contest.correct("a", "....")
+  correct(edit contest, "a", "....")
   expect picture(contest.tile.cells) == "CCCA"
 }
 
 test "newer cloud isn't worth a helper" {
   var contest = contest_of([piece("a", 1, "####"), piece("b", 2, "####")])
-  contest.correct("a", "####")
+  correct(edit contest, "a", "####")
   expect contest.drop_beaten() == ["b"]
 }
 

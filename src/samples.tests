@@ -1,6 +1,8 @@
 // Short ways to write scenes and tiles in tests.
 import ./cells { Cell, Mask, Source }
+import ./contests { Contest }
 import ./pieces { Piece, Place, Window }
+import ./tiles { Tile }
 
 pub fn source(scene: Str, day: Int) -> Frozen<Source> {
   Frozen.of(Source { scene, captured: Moment.epoch() + 24h * day })
@@ -24,6 +26,18 @@ pub fn piece(scene: Str, day: Int, marks: Str, column: Int = 0) -> Piece {
     window: Window { x: column * 2, y: 0, width: 2, height: 2 },
     rough: mask(marks),
   }
+}
+
+pub fn contest_of(entering: [Piece]) -> Contest {
+  var contest = Contest.new(Tile.empty(2))
+  for entry in entering { contest.add(entry) }
+  contest
+}
+
+// Runs a piece's helper, which finds `marks`.
+pub fn correct(edit contest: Contest, scene: Str, marks: Str) {
+  contest.start(scene)
+  _ = contest.finish(scene, :corrected(mask(marks)))
 }
 
 // Gives each cell's scene, in capitals if it's clear, or "-" if it has none.

@@ -1,0 +1,78 @@
+// Decides which of a tile's pieces deserve a helper, going by their rough masks. A wrong choice
+// here wastes time, but can't harm the tile or lose a piece.
+import ./cells { Grade }
+import ./contests { Contest, Entrant }
+import ./pieces { Piece }
+
+// A piece that's ready for a helper, and what it would add to the picture.
+pub data Offer { worth: Int, captured: Moment, scene: Text }
+
+// The greater offer goes first. The fields after `worth` break ties.
+pub Offer is Ordered
+
+// A cloudy or empty cell counts as this stale, and no clear one counts as staler.
+const max_staleness = 24h * 365
+
+// How many seconds of staleness a view takes off a cell. Any improvement is worth at least one.
+fn worth(view: Grade, shown: Grade) -> Int {
+  claim result >= 0 and (result > 0) == view.improves(shown)
+
+  if not view.improves(shown) { return 0 }
+  match (view, shown) {
+    (:clear(captured), :clear(stale)) => max(1, min(captured - stale, max_staleness).seconds())
+    (:clear(_), _) => max_staleness.seconds()
+    (:cloudy(_) | :empty, _) => 1
+  }
+}
+
+// What the tile would show if the chosen entrants all kept their promises.
+fn forecast(contest: Contest, is_chosen: fn(Entrant) -> Bool) -> List<Grade> {
+  var grades = contest.tile.cells.map(cell => cell.grade())
+  for _, entrant in contest.entrants {
+    if not is_chosen(entrant) { continue }
+    for i in 0..grades.size {
+      promise = entrant.piece.promise(i)
+      if promise.beats(grades[i]) { grades[i] = promise }
+    }
+  }
+
+  grades
+}
+
+// Whether there's a cell where the piece improves on `shown`, and no rival promises more.
+fn leads(piece: Piece, shown: [Grade], best: [Grade]) -> Bool {
+  for i, grade in shown {
+    if piece.promise(i) == best[i] and best[i].improves(grade) { return true }
+  }
+
+  false
+}
+
+// The running pieces that better ones have overtaken in every cell that they'd improve.
+pub fn overtaken(contest: Contest) -> List<Text> {
+  if not contest.entrants.any((_, entrant) => entrant.stage is :running) { return [] }
+  shown = forecast(contest, _ => false)
+  best = forecast(contest, _ => true)
+  contest.entrants.filter_map((scene, entrant) => {
+    is_overtaken = entrant.stage is :running and not leads(entrant.piece, shown, best)
+    if is_overtaken { some(copy scene) } else { none }
+  })
+}
+
+// The waiting piece that would add most to what the running ones promise. A piece that leads in no
+// cell is a fallback, and isn't offered until a rival falls short.
+pub fn best_offer(contest: Contest) -> Offer? {
+  expected = forecast(contest, entrant => entrant.stage is :running)
+  best = forecast(contest, _ => true)
+  var chosen: Offer? = none
+  for scene, entrant in contest.entrants {
+    if entrant.stage is not :waiting or not leads(entrant.piece, expected, best) { continue }
+    var total = 0
+    for i, grade in expected { total += worth(entrant.piece.promise(i), grade) }
+    offer = Offer { worth: total, captured: entrant.piece.source.captured, scene }
+    if chosen is some(rival) and rival > offer { continue }
+    chosen = offer
+  }
+
+  chosen
+}
