@@ -74,6 +74,12 @@ pub fn Contest.start(edit self, scene: Str) {
   @entrants[scene].stage = :running
 }
 
+pub fn Contest.cancel(edit self, scene: Str) {
+  require @entrants.get(scene)?.stage == :running
+
+  @entrants[scene].stage = :stopping
+}
+
 // Records that a piece's helper has exited.
 pub fn Contest.finish(edit self, scene: Str, outcome: Outcome) -> Fate {
   require @entrants.has(scene)

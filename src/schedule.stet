@@ -1,0 +1,127 @@
+// Shares the helpers among all the tiles. It knows nothing about processes or files.
+//
+// Add scenes and report finished jobs, then call `review`, and then `start_next` until it returns
+// none. A tile is only held here while it has pieces.
+import ./choices { Offer }
+import ./contests { Contest, Fate, Outcome }
+import ./pieces { Piece, Place }
+import ./tiles { Tile }
+
+// Names a piece.
+pub data Job { scene: Text, place: Place }
+
+// A scene that has no pieces left. `has_failed` is true if one of them was given up.
+pub data Settled { scene: Text, has_failed: Bool }
+
+pub data Review { canceled: List<Job>, settled: List<Settled> }
+
+type Progress { pieces_left: Size, has_failed: Bool = false }
+
+pub type Schedule {
+  max_helpers: Size,
+  // The jobs whose helpers haven't exited, even if they've been canceled.
+  busy: Set<Job> = Set(),
+  contests: Map<Place, Contest> = Map(),
+  // The best offer of each contest that has one. It's out of date for a place that's in `changed`.
+  offers: Map<Place, Offer> = Map(),
+  changed: Set<Place> = Set(),
+  scenes: Map<Text, Progress> = Map(),
+  settled: List<Settled> = [],
+}
+  claim @busy.size <= @max_helpers
+
+pub fn Schedule.new(max_helpers: Size) -> Schedule { Schedule { max_helpers } }
+
+pub fn Schedule.is_idle(self) -> Bool { @contests.is_empty() }
+pub fn Schedule.tile(self, place: Place) -> read Tile { @contests[place].tile }
+
+pub fn Schedule.piece(self, job: Job) -> read Piece {
+  @contests[job.place].entrants[job.scene].piece
+}
+
+// Adds all the pieces of a new scene. `load` gives the published tile for a place.
+pub fn Schedule.add<E>(
+  edit self,
+  scene: Str,
+  take cut: List<Piece>,
+  load: fn(Place) -> Tile fails E,
+) {
+  require not @scenes.has(scene)
+
+  if cut.is_empty() { return @settled.push(Settled { scene, has_failed: false }) }
+  @scenes[scene] = Progress { pieces_left: cut.size }
+  for piece in take cut {
+    place = piece.place
+    if not @contests.has(place) { @contests[place] = Contest.new(load(place)) }
+    @contests[place].add(piece)
+    @changed.add(place)
+  }
+}
+
+// Records that a job's helper has exited. If that changed the tile, publish it before the next
+// review, which drops the fallbacks that it has beaten.
+pub fn Schedule.finish(edit self, job: Job, outcome: Outcome) -> Fate {
+  require @busy.has(job)
+
+  @busy.swap_remove(job)
+  @changed.add(job.place)
+  fate = @contests[job.place].finish(job.scene, outcome)
+  if fate is :given_up { @scenes[job.scene].has_failed = true }
+  if fate is not :kept { @count_off_piece(job.scene) }
+  fate
+}
+
+// Looks again at each tile that has had news.
+pub fn Schedule.review(edit self) -> Review {
+  var canceled = List<Job>()
+  for place in replace(edit @changed, Set()) {
+    for scene in @contests[place].drop_beaten() { @count_off_piece(scene) }
+    for scene in choices.overtaken(@contests[place]) {
+      @contests[place].cancel(scene)
+      canceled.push(Job { scene, place })
+    }
+
+    @update_offer(place)
+    if @contests[place].entrants.is_empty() { @contests.swap_remove(place) }
+  }
+
+  Review { canceled, settled: replace(edit @settled, []) }
+}
+
+// Returns the most valuable job on any tile, if a helper is free to take it.
+pub fn Schedule.start_next(edit self) -> Job? {
+  require @changed.is_empty()
+
+  if @busy.size >= @max_helpers { return none }
+  job = try @best_job()
+  @busy.add(job)
+  @contests[job.place].start(job.scene)
+  @update_offer(job.place)
+  job
+}
+
+fn Schedule.best_job(self) -> Job? {
+  var best: Place? = none, greatest: read Offer? = none
+  for place, offer in @offers {
+    if greatest is some(rival) and rival >= offer { continue }
+    best = place
+    greatest = offer
+  }
+
+  Job { scene: (try greatest).scene, place: try best }
+}
+
+fn Schedule.update_offer(edit self, place: Place) {
+  match choices.best_offer(@contests[place]) {
+    some(offer) => @offers[place] = offer
+    none => @offers.swap_remove(place)
+  }
+}
+
+fn Schedule.count_off_piece(edit self, scene: Str) {
+  edit progress = @scenes[scene]
+  progress.pieces_left -= 1
+  if progress.pieces_left > 0 { return }
+  @settled.push(Settled { scene, has_failed: progress.has_failed })
+  @scenes.swap_remove(scene)
+}

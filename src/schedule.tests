@@ -1,0 +1,46 @@
+import ./samples { mask, piece }
+
+fn Schedule.arrive(edit self, scene: Str, day: Int, marks: [Str]) {
+  cut = List.filled_by(marks.size, column => piece(scene, day, marks[column], column))
+  @add(scene, cut, _ => Tile.empty(2))
+}
+
+fn job(scene: Str, column: Int = 0) -> Job { Job { scene, place: Place { column, row: 0 } } }
+
+test "the free helpers go to the most valuable pieces of any tile" {
+  var schedule = Schedule.new(2)
+  schedule.arrive("a", 1, [".###", "....", "..##"])
+  _ = schedule.review()
+  expect schedule.start_next() == job("a", 1) and schedule.start_next() == job("a", 2)
+  expect schedule.start_next() is none
+}
+
+test "an overtaken piece is canceled, holds its helper until it exits, and is revived by cloud" {
+  var schedule = Schedule.new(1)
+  schedule.arrive("a", 1, ["...."])
+  _ = schedule.review()
+  expect schedule.start_next() == job("a")
+
+  schedule.arrive("b", 2, ["...."])
+  expect schedule.review().canceled == [job("a")] and schedule.start_next() is none
+  _ = schedule.finish(job("a"), :stopped)
+  expect schedule.review().settled.is_empty() and schedule.start_next() == job("b")
+
+  _ = schedule.finish(job("b"), :corrected(mask("..#.")))
+  expect schedule.review().settled == [Settled { scene: "b", has_failed: false }]
+  expect schedule.start_next() == job("a")
+}
+
+test "a scene with a piece that was given up is settled as failed, after its other pieces" {
+  var schedule = Schedule.new(1)
+  schedule.arrive("a", 1, ["....", "...#"])
+  for _ in 0..contests.max_tries {
+    expect schedule.review().settled.is_empty() and schedule.start_next() == job("a")
+    _ = schedule.finish(job("a"), :failed)
+  }
+
+  expect schedule.review().settled.is_empty() and schedule.start_next() == job("a", 1)
+  _ = schedule.finish(job("a", 1), :corrected(mask("....")))
+  expect schedule.review().settled == [Settled { scene: "a", has_failed: true }]
+  expect schedule.is_idle()
+}
