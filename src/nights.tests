@@ -1,0 +1,125 @@
+// Plays random nights against the schedule, with masks that lie and helpers that finish in any
+// order or fail. The checks are written from the spec, and use none of the program's comparisons.
+import ./cells { Cell, Sky }
+import ./contests { Outcome }
+import ./pieces { Piece }
+import ./samples
+import ./schedule { Job, Schedule }
+import ./tiles { Tile }
+
+type Day = Int where 0 <= it <= 4
+type Helpers = Int where 1 <= it <= 3
+
+// A scene covers two tiles of four cells each.
+data Scene { day: Day, rough: [Sky?; 8], truth: [Sky?; 8] }
+
+// The number picks one of the running helpers.
+type Step = arrive(Scene) | answer(u8) | crash(u8)
+
+type Night {
+  schedule: Schedule,
+  helpers: Helpers,
+  scenes: Map<Text, Scene> = Map(),
+  published: List<Cell> = List.filled(8, Cell.empty),
+  running: List<Job> = [],
+  canceled: Set<Job> = Set(),
+  has_failed: Map<Text, Bool> = Map(),  // Has each scene that's settled.
+}
+
+fn time_of(day: Day) -> Moment { Moment.epoch() + 24h * day }
+
+fn is_clear_since(cell: Cell, day: Day) -> Bool {
+  cell is :filled(:clear, source) and source.captured >= time_of(day)
+}
+
+fn Night.arrive(edit self, scene: Scene) {
+  name = "scene {@scenes.size}"
+  @scenes[name] = scene
+  cut = List.filled_by(2, column => Piece {
+    ..samples.piece(name, scene.day, "", column),
+    rough: copy scene.rough[column * 4..][..4],
+  })
+
+  @schedule.add(name, cut, place => Tile.of(copy @published[place.column * 4..][..4]))
+}
+
+// A canceled helper that's asked to answer does so, as if it had finished just in time.
+fn Night.end(edit self, pick: Int, answers: Bool) {
+  if @running.is_empty() { return }
+  job = @running.remove(pick % @running.size)
+  first = job.place.column * 4
+  was_canceled = @canceled.swap_remove(job)
+  var outcome: Outcome = if was_canceled { :stopped } else { :failed }
+  if answers {
+    outcome = :corrected(copy @scenes[job.scene].truth[first..][..4])
+  }
+
+  _ = @schedule.finish(job, outcome)
+
+  for i, cell in @schedule.tile(job.place).cells {
+    if @published[first + i] is :filled(:clear, earlier) {
+      expect cell is :filled(:clear, later) and later.captured >= earlier.captured
+    }
+
+    @published[first + i] = cell
+  }
+}
+
+fn Night.looks_useful(self, job: Job) -> Bool {
+  scene = @scenes[job.scene]
+  [0, 1, 2, 3].map(i => job.place.column * 4 + i).any(at => match scene.rough[at] {
+    some(:clear) => not is_clear_since(@published[at], scene.day)
+    some(:cloudy) => @published[at] is :empty
+    none => false
+  })
+}
+
+fn Night.dispatch(edit self) {
+  review = @schedule.review()
+  for job in review.canceled { expect @running.has(job) and @canceled.add(job) }
+  for settled in review.settled {
+    expect not @has_failed.has(settled.scene) and @running.all(job => job.scene != settled.scene)
+    @has_failed[settled.scene] = settled.has_failed
+  }
+
+  while @schedule.start_next() is some(job) {
+    expect not @running.has(job)
+    @running.push(job)
+  }
+
+  expect @running.size <= @helpers
+  expect @running.all(job => @canceled.has(job) or @looks_useful(job))
+}
+
+test "every night ends with the freshest clear view of each cell" (
+  helpers: Helpers,
+  steps: List<Step>,
+) {
+  var night = Night { schedule: Schedule.new(helpers), helpers }
+  for step in steps {
+    match step {
+      :arrive(scene) => night.arrive(scene)
+      :answer(pick) => night.end(pick, answers: true)
+      :crash(pick) => night.end(pick, answers: false)
+    }
+
+    night.dispatch()
+  }
+
+  while night.running.first() is some(job) {
+    night.end(0, answers: not night.canceled.has(job))
+    night.dispatch()
+  }
+
+  expect night.schedule.is_idle() and night.has_failed.size == night.scenes.size
+  for at, cell in night.published {
+    if cell is :filled(sky, source) { expect night.scenes[source.scene].truth[at] == sky }
+    for name, scene in night.scenes {
+      if night.has_failed[name] or scene.rough[at] is none or scene.truth[at] is none { continue }
+      expect cell is not :empty
+      if scene.rough[at] == :clear and scene.truth[at] == :clear {
+        expect is_clear_since(cell, scene.day)
+      }
+    }
+  }
+}
