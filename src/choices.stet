@@ -13,6 +13,10 @@ pub Offer is Ordered
 // A cloudy or empty cell counts as this stale, and no clear one counts as staler.
 const max_staleness = 24h * 365
 
+// If better scenes came faster than a helper works, canceling for each would never refresh a tile.
+// So after this many cancels with no answer, a promise no longer overtakes a running piece.
+const patience = 3
+
 // How many seconds of staleness a view takes off a cell. Any improvement is worth at least one.
 fn worth(view: Grade, shown: Grade) -> Int {
   claim result >= 0 and (result > 0) == view.improves(shown)
@@ -54,8 +58,14 @@ pub fn overtaken(contest: Contest) -> List<Text> {
   shown = forecast(contest, _ => false)
   best = forecast(contest, _ => true)
   contest.entrants.filter_map((scene, entrant) => {
-    is_overtaken = entrant.stage is :running and not leads(entrant.piece, shown, best)
-    if is_overtaken { some(copy scene) } else { none }
+    if entrant.stage is not :running { return none }
+    may_finish = if contest.cancels_since_answer < patience {
+      leads(entrant.piece, shown, best)
+    } else {
+      contests.would_improve(entrant.piece, contest.tile.cells)
+    }
+
+    if may_finish { none } else { some(copy scene) }
   })
 }
 

@@ -18,7 +18,11 @@ pub type Fate = merged(replaced: Size) | kept | given_up
 pub const max_tries = 3
 
 // The entrants are keyed by their scenes' names.
-pub type Contest { pub readonly tile: Tile, pub readonly entrants: Map<Text, Entrant> = Map() }
+pub type Contest {
+  pub readonly tile: Tile,
+  pub readonly entrants: Map<Text, Entrant> = Map(),
+  pub readonly cancels_since_answer: Size = 0,
+}
   // Only a helper's answer changes the tile. Until then, a piece that may be needed is kept.
   claim every method except [finish] {
     @tile == (old self).tile and every scene, entrant in (old self).entrants {
@@ -37,7 +41,7 @@ spec fn is_beaten(piece: Piece, shown: [Cell]) -> Bool {
   }
 }
 
-fn would_improve(piece: Piece, shown: [Cell]) -> Bool {
+pub fn would_improve(piece: Piece, shown: [Cell]) -> Bool {
   require shown.size == piece.rough.size
   claim result == not is_beaten(piece, shown)
 
@@ -78,6 +82,7 @@ pub fn Contest.cancel(edit self, scene: Str) {
   require @entrants.get(scene)?.stage == :running
 
   @entrants[scene].stage = :stopping
+  @cancels_since_answer += 1
 }
 
 // Records that a piece's helper has exited.
@@ -105,6 +110,7 @@ pub fn Contest.finish(edit self, scene: Str, outcome: Outcome) -> Fate {
     }
   }
 
+  if fate is :merged(_) { @cancels_since_answer = 0 }
   if fate is not :kept { @entrants.swap_remove(scene) }
   fate
 }

@@ -44,3 +44,23 @@ test "a scene with a piece that was given up is settled as failed, after its oth
   expect schedule.review().settled == [Settled { scene: "a", has_failed: true }]
   expect schedule.is_idle()
 }
+
+test "a stream of ever better scenes can't keep a tile from being refreshed" {
+  var schedule = Schedule.new(1)
+  for day in 0..4 {
+    schedule.arrive("{day}", day, ["...."])
+    for canceled in schedule.review().canceled { _ = schedule.finish(canceled, :stopped) }
+    _ = schedule.review()
+    expect schedule.start_next() == job("{day}")
+  }
+
+  schedule.arrive("4", 4, ["...."])
+  expect schedule.review().canceled.is_empty()
+
+  // Once the tile has had an answer, pieces are overtaken again.
+  _ = schedule.finish(job("3"), :corrected(mask("....")))
+  _ = schedule.review()
+  expect schedule.start_next() == job("4")
+  schedule.arrive("5", 5, ["...."])
+  expect schedule.review().canceled == [job("4")]
+}
