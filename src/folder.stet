@@ -1,0 +1,83 @@
+// The folder that holds all of a mosaic's state. A scene's file moves between its subfolders by
+// renames, so it's in one of them whenever the worker stops.
+import io
+import json { Json }
+import ./pieces { Place }
+import ./tile_files
+import ./tiles { Tile, TileSize }
+
+// Each of these is a subfolder's name.
+pub type Tray = inbox | working | done | failed | rejected
+
+pub type Folder { top: Path, pub readonly tile_size: TileSize, lock: io.Lock }
+
+pub type Unusable = in_use | other_tile_size(TileSize) | damaged(file: Text, reason: Text)
+
+pub Unusable is Shown {
+  fn text(self) -> LogLine {
+    match self {
+      :in_use => "another worker is using this folder"
+      :other_tile_size(size) => "this folder's tile size is {size}, and can't be changed"
+      :damaged(file, reason) => "{file} is damaged: {reason}"
+    }
+  }
+}
+
+data Grid is Json { tile_size: TileSize }
+
+const default_tile_size = 64
+
+// Makes whatever is missing, and keeps other workers out for as long as the result lives.
+pub fn Folder.open(top: Path, tile_size: TileSize?) -> Folder {
+  io.make_folders("{top}/tiles")
+  lock = io.lock("{top}/", 0s) catch io.Error { reason: :busy, .. } { fail Unusable.in_use }
+  for tray in Tray.all { io.make_folders("{top}/{tray.name}") }
+  Folder { top, tile_size: settle_tile_size("{top}/grid.json", tile_size), lock }
+}
+
+// The first run fixes the size, since the tiles' names and contents depend on it.
+fn settle_tile_size(file: Path, asked: TileSize?) -> TileSize {
+  saved = io.read(file) catch io.Error { reason: :missing, .. } {
+    grid = Grid { tile_size: asked else default_tile_size }
+    io.save(file, json.encode(grid) + "\n")
+    return grid.tile_size
+  }
+
+  grid = json.decode_strict<Grid>(saved) catch e { fail Unusable.damaged("grid.json", "{e}") }
+  if asked is some(size) and size != grid.tile_size {
+    fail Unusable.other_tile_size(grid.tile_size)
+  }
+
+  grid.tile_size
+}
+
+pub fn Folder.scene_file(self, tray: Tray, scene: Str) -> Path { "{@top}/{tray.name}/{scene}.json" }
+
+// The scenes in a tray, by name. A hidden file may be one that's still being copied in.
+pub fn Folder.scenes(self, tray: Tray) -> List<(Text, io.Stat)> {
+  io.list("{@top}/{tray.name}").filter_map(entry => {
+    if entry.stat.kind is not :file or entry.name.starts_with(".") { return none }
+    (copy try entry.name.strip_suffix(".json"), entry.stat)
+  })
+}
+
+pub fn Folder.move(self, scene: Str, from: Tray, to: Tray) {
+  io.rename(@scene_file(from, scene), @scene_file(to, scene))
+}
+
+fn Folder.tile_file(self, place: Place) -> Path { "{@top}/tiles/{place.name()}.json" }
+
+// A damaged tile is an error. If it were taken as empty, its clear cells would be replaced.
+pub fn Folder.load_tile(self, place: Place) -> Tile {
+  contents = io.read(@tile_file(place)) catch io.Error { reason: :missing, .. } {
+    return Tile.empty(@tile_size)
+  }
+
+  tile_files.decode(contents, @tile_size) catch e {
+    fail Unusable.damaged("tiles/{place.name()}.json", e.reason)
+  }
+}
+
+pub fn Folder.publish(self, place: Place, tile: Tile) {
+  io.save(@tile_file(place), tile_files.encode(tile, @tile_size))
+}

@@ -1,0 +1,40 @@
+import clock { FakeRandom }
+import system { Disks, FakeDisk }
+import ./samples { mask, picture, source }
+
+with Fs, Disk, Disks, FileInfo, FileControl = FakeDisk.new(), Random = FakeRandom.new()
+
+const corner = Place { column: 0, row: 3 }
+
+test "a tile is empty until it's published" {
+  home = Folder.open("m", 2)
+  var tile = home.load_tile(corner)
+  expect picture(tile.cells) == "----"
+  _ = tile.merge(source("a", 1), mask(".#-."))
+  home.publish(corner, tile)
+  expect picture(home.load_tile(corner).cells) == "Aa-A"
+}
+
+test "a damaged tile isn't taken for an empty one" {
+  home = Folder.open("m", 2)
+  io.save("m/tiles/0_3.json", "")
+  expect home.load_tile(corner) fails Unusable.damaged("tiles/0_3.json", _)
+}
+
+test "the first run fixes the tile size" {
+  expect Folder.open("m", 2).tile_size == 2
+  expect Folder.open("m", none).tile_size == 2
+  expect Folder.open("m", 3) fails Unusable.other_tile_size(2)
+}
+
+test "a second worker is kept out" {
+  _first = Folder.open("m", 2)
+  expect Folder.open("m", 2) fails Unusable.in_use
+}
+
+test "only visible JSON files are scenes" {
+  home = Folder.open("m", 2)
+  for name in ["a.json", ".b.json", "c.tif"] { io.save("m/inbox/{name}", "") }
+  io.make_folders("m/inbox/d.json")
+  expect home.scenes(:inbox).map(found => found.0) == ["a"]
+}
