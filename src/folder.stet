@@ -61,8 +61,23 @@ pub fn Folder.scenes(self, tray: Tray) -> List<(Text, io.Stat)> {
   })
 }
 
-pub fn Folder.move(self, scene: Str, from: Tray, to: Tray) {
-  io.rename(@scene_file(from, scene), @scene_file(to, scene))
+pub fn Folder.has_accepted(self, scene: Str) -> Bool {
+  for tray in [Tray.working, :done, :failed] {
+    if io.exists(@scene_file(tray, scene)) { return true }
+  }
+
+  false
+}
+
+// Returns false if someone has taken the file away. They may have cleared out the target too.
+pub fn Folder.move(self, scene: Str, from: Tray, to: Tray) -> Bool {
+  if not io.exists("{@top}/{to.name}") { io.make_folders("{@top}/{to.name}") }
+  io.rename(@scene_file(from, scene), @scene_file(to, scene)) catch e {
+    if e.reason is :missing { return false }
+    fail e
+  }
+
+  true
 }
 
 fn Folder.tile_file(self, place: Place) -> Path { "{@top}/tiles/{place.name()}.json" }

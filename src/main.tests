@@ -1,7 +1,7 @@
 // These tests run the real main on a simulated machine, with a fake helper as its child processes.
 import json { Json }
 import tasks
-import server/scenarios { CommandResult, read_file, run_command, write_file }
+import server/scenarios { read_file, run_command, wait, write_file }
 import ./samples { picture }
 import ./tile_files
 
@@ -110,6 +110,63 @@ test "a piece whose helper keeps failing gives way to its fallback" {
     send("b", broken)
     expect drain("--timeout 30s").count(reason) == 3
     expect tile() == "AAAA" and trays_of("b") == "failed"
+  })
+}
+
+// Runs the worker to its end, and does `meanwhile` after it has run for `delay`.
+fn drain_while(delay: Duration, more: Str, meanwhile: concurrent fn()) -> Text {
+  (log, _) = tasks.all(
+    () => drain(more),
+    () => {
+      wait(delay)
+      meanwhile()
+    },
+  )
+  log
+}
+
+test "a better scene that arrives cancels a running piece, which cloud then revives" {
+  with_machine(() => {
+    send("a", scene(1, ".. ..", seconds: 60))
+    log = drain_while(5s, "--helpers 1", () => send("b", scene(2, ".. ..", truth: ".. #.")))
+    expect log.lines() == [
+      `"a" on tile 0_0: started`,
+      `"a" on tile 0_0: overtaken`,
+      `"b" on tile 0_0: started`,
+      `"b" on tile 0_0: replaced 4 cells`,
+      `"a" on tile 0_0: started`,
+      `"b": done`,
+      `"a" on tile 0_0: replaced 1 cell`,
+      `"a": done`,
+    ]
+    expect tile() == "BBAB"
+  })
+}
+
+test "a bad scene is rejected, and holds up no other" {
+  with_machine(() => {
+    send("a", scene(1, ".. .."))
+    send("ragged", scene(2, ".. ."))
+    send("future", Scene { ..scene(2, ".. .."), captured: "2207-01-02T00:00:00Z" })
+    write_file("m/inbox/torn.json", `{"captured":`)
+    expect drain().count(": rejected: ") == 3 and tile() == "AAAA"
+    expect trays_of(each("ragged", "future", "torn")) == "rejected"
+  })
+}
+
+test "a file that's still being written is waited for" {
+  with_machine(() => {
+    write_file("m/inbox/a.json", `{"captured":`)
+    _ = drain_while(5s, "", () => send("a", scene(1, ".. ..")))
+    expect tile() == "AAAA" and trays_of("a") == "done"
+  })
+}
+
+test "a second scene of the same name is rejected, even while the first is being corrected" {
+  with_machine(() => {
+    send("a", scene(1, ".. ##"))
+    _ = drain_while(5s, "", () => send("a", scene(2, ".. ..")))
+    expect tile() == "AAaa" and trays_of("a") == "done rejected"
   })
 }
 

@@ -33,6 +33,7 @@ pub type Schedule {
 pub fn Schedule.new(max_helpers: Size) -> Schedule { Schedule { max_helpers } }
 
 pub fn Schedule.is_idle(self) -> Bool { @contests.is_empty() }
+pub fn Schedule.has(self, scene: Str) -> Bool { @scenes.has(scene) }
 pub fn Schedule.tile(self, place: Place) -> read Tile { @contests[place].tile }
 
 pub fn Schedule.piece(self, job: Job) -> read Piece {

@@ -1,19 +1,28 @@
 // The event loop. It takes in scenes, keeps the helpers busy, and publishes what they find.
-import io
 import system
 import tasks
 import ./contests { Outcome }
 import ./folder { Folder, Tray }
 import ./helpers { Ending, Helpers }
+import ./intake { Intake }
 import ./protocol
-import ./scenes
+import ./scenes { Scene }
 import ./schedule { Job, Schedule }
 
-type Worker { home: Folder, helpers: Helpers, schedule: Schedule }
+// The inbox is listed and not watched, so that it can be on a network disk.
+const inbox_interval = 500ms
+
+type Worker { home: Folder, intake: Intake, helpers: Helpers, schedule: Schedule }
 
 // Works until every scene in the inbox is settled.
 pub fn run(take home: Folder, take pool: Helpers, max_helpers: Size) {
-  var worker = Worker { home, helpers: pool, schedule: Schedule.new(max_helpers) }
+  var worker = Worker {
+    home,
+    intake: Intake.new(),
+    helpers: pool,
+    schedule: Schedule.new(max_helpers),
+  }
+
   worker.work() catch e {
     worker.helpers.stop_all()
     fail e
@@ -21,21 +30,44 @@ pub fn run(take home: Folder, take pool: Helpers, max_helpers: Size) {
 }
 
 fn Worker.work(edit self) {
-  @take_arrivals()
+  var next_listing = Clock.monotonic()
   while not tasks.is_canceled() {
+    var is_inbox_empty = false
+    if Clock.monotonic() >= next_listing {
+      is_inbox_empty = @take_arrivals()
+      next_listing = Clock.monotonic() + inbox_interval
+    }
+
     @dispatch()
-    if @schedule.is_idle() { return }
-    @helpers.wait(forever)
+    if is_inbox_empty and @schedule.is_idle() { return }
+    @helpers.wait(next_listing - Clock.monotonic())
     while @helpers.next_ending() is some((job, ending)) { @finish(job, ending) }
   }
 }
 
-fn Worker.take_arrivals(edit self) {
-  for (name, _) in @home.scenes(:inbox) {
-    scene = scenes.parse(io.read(@home.scene_file(:inbox, name)))
-    @home.move(name, :inbox, :working)
-    @schedule.add(name, scene.cut(name, @home.tile_size), place => @home.load_tile(place))
+// Returns false if it left a scene in the inbox for later.
+fn Worker.take_arrivals(edit self) -> Bool {
+  var took_all = true
+  for (name, stat) in @home.scenes(:inbox) {
+    if @schedule.has(name) {
+      took_all = false
+      continue
+    }
+
+    match @intake.examine(@home, name, stat) {
+      :accept(scene) => if @home.move(name, :inbox, :working) { @enter(name, scene) }
+      :reject(reason) => if @home.move(name, :inbox, :rejected) {
+        Log.line("{name}: rejected: {system.unquoted_line(reason)}")
+      }
+      :not_yet => took_all = false
+    }
   }
+
+  took_all
+}
+
+fn Worker.enter(edit self, name: Str, scene: Scene) {
+  @schedule.add(name, scene.cut(name, @home.tile_size), place => @home.load_tile(place))
 }
 
 fn Worker.dispatch(edit self) {
@@ -52,8 +84,7 @@ fn Worker.dispatch(edit self) {
 
   for settled in review.settled {
     tray: Tray = if settled.has_failed { :failed } else { :done }
-    @home.move(settled.scene, :working, tray)
-    Log.line("{settled.scene}: {tray.name}")
+    if @home.move(settled.scene, :working, tray) { Log.line("{settled.scene}: {tray.name}") }
   }
 }
 
