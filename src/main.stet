@@ -1,6 +1,7 @@
-// mosaic FOLDER --helper PROGRAM [--helpers N] [--timeout DURATION] [--tile-size N]
+// mosaic FOLDER --helper PROGRAM [--helpers N] [--timeout DURATION] [--tile-size N] [--once]
 import cli
 import io
+import sockets
 import ./folder { Folder }
 import ./helpers { Helpers }
 import ./tiles { TileSize }
@@ -13,6 +14,7 @@ data Options {
   max_helpers: HelperCount = 4,  // how many pieces to correct at once
   timeout: Timeout = 10m,        // the time limit for each piece
   tile_size: TileSize?,          // the cells along a tile's side, which is 64 for a new folder
+  once: Bool,                    // exit when there's nothing left to do
 }
 
 Options is cli.Cli {
@@ -27,11 +29,19 @@ type Timeout = Duration where it > 0s, "must be more than 0s"
 
 fn serve(options: Options) {
   home = Folder.open(options.top.path(), options.tile_size)
-  worker.run(home, Helpers.new(options.helper, options.timeout), options.max_helpers)
+  pool = Helpers.new(options.helper, options.timeout)
+  worker.run(home, pool, options.max_helpers, if options.once { :idle } else { :canceled })
 }
 
 fn main() -> u8 {
   options = cli.read<Options>("mosaic") catch e { return cli.report(e) }
-  serve(options) catch e { return io.report(1, "mosaic: {e}") }
-  0
+
+  // A signal cancels the work, which then needs long enough to stop its helpers.
+  (exit_code, received) = sockets.until_signal([:int, :term, :hup], helpers.grace * 2, () => {
+    serve(options) catch e { return io.report(1, "mosaic: {e}") }
+    0
+  })
+
+  if received is some(signal) { Signals.exit_with_signal(signal) }
+  exit_code
 }

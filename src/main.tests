@@ -1,7 +1,7 @@
 // These tests run the real main on a simulated machine, with a fake helper as its child processes.
 import json { Json }
 import tasks
-import server/scenarios { read_file, run_command, wait, write_file }
+import server/scenarios { read_file, run_command, start_command, wait, write_file }
 import ./samples { picture }
 import ./tile_files
 
@@ -51,7 +51,7 @@ const command = "m --helper correct --tile-size 2"
 
 // Runs the worker until it has nothing left to do, and returns its log.
 fn drain(more: Str = "") -> Text {
-  ran = run_command("{command} {more}")
+  ran = run_command("{command} --once {more}")
   expect ran.exit_code == 0
   ran.stderr
 }
@@ -177,6 +177,23 @@ test "a helper that can't be run stops the worker, and fails no scene" {
     ran = run_command(command)
     expect ran.exit_code == 1 and ran.stderr.contains("mosaic: the helper can't be run")
     expect trays_of("a") == "working"
+  })
+}
+
+test "the worker waits for scenes until it's stopped, and keeps a second worker out" {
+  with_machine(() => {
+    process = start_command(command)
+    wait(1m)
+    send("a", scene(1, ".. .."))
+    wait(15s)
+    expect tile() == "AAAA"
+    expect run_command(command).stderr == "mosaic: another worker is using this folder\n"
+
+    send("b", scene(2, ".. .."))
+    wait(5s)
+    process.signal(:term)
+    expect process.wait_for_exit(5s) == 143 and Exec.signals.has(:term)
+    expect tile() == "AAAA" and trays_of("b") == "working"
   })
 }
 

@@ -14,22 +14,23 @@ const inbox_interval = 500ms
 
 type Worker { home: Folder, intake: Intake, helpers: Helpers, schedule: Schedule }
 
-// Works until every scene in the inbox is settled.
-pub fn run(take home: Folder, take pool: Helpers, max_helpers: Size) {
-  var worker = Worker {
-    home,
-    intake: Intake.new(),
-    helpers: pool,
-    schedule: Schedule.new(max_helpers),
+pub type Until = canceled | idle
+
+// However it ends, it stops the helpers first. Their scenes stay in working/.
+pub fn run(take home: Folder, take pool: Helpers, max_helpers: Size, until: Until) {
+  plan = Schedule.new(max_helpers)
+  var worker = Worker { home, intake: Intake.new(), helpers: pool, schedule: plan }
+  worker.work(until) catch e {
+    worker.helpers.stop_all()
+
+    // Canceling the task also makes its file calls fail, which isn't worth reporting.
+    if not tasks.is_canceled() { fail e }
   }
 
-  worker.work() catch e {
-    worker.helpers.stop_all()
-    fail e
-  }
+  worker.helpers.stop_all()
 }
 
-fn Worker.work(edit self) {
+fn Worker.work(edit self, until: Until) {
   var next_listing = Clock.monotonic()
   while not tasks.is_canceled() {
     var is_inbox_empty = false
@@ -39,7 +40,7 @@ fn Worker.work(edit self) {
     }
 
     @dispatch()
-    if is_inbox_empty and @schedule.is_idle() { return }
+    if until is :idle and is_inbox_empty and @schedule.is_idle() { return }
     @helpers.wait(next_listing - Clock.monotonic())
     while @helpers.next_ending() is some((job, ending)) { @finish(job, ending) }
   }
