@@ -6,7 +6,7 @@ import ./pieces { Place }
 import ./tile_files
 import ./tiles { Tile, TileSize }
 
-// Each of these is a subfolder's name.
+// Each of these is a subfolder's name. The worker only moves a scene to a later one.
 pub type Tray = inbox | working | done | failed | rejected
 
 pub type Folder { top: Path, pub readonly tile_size: TileSize, lock: io.Lock }
@@ -32,6 +32,11 @@ pub fn Folder.open(top: Path, tile_size: TileSize?) -> Folder {
   io.make_folders("{top}/tiles")
   lock = io.lock("{top}/", 0s) catch io.Error { reason: :busy, .. } { fail Unusable.in_use }
   for tray in Tray.all { io.make_folders("{top}/{tray.name}") }
+
+  // A worker that was killed may have left a tile or a move that isn't durable yet, and this one is
+  // about to build on it. A move's target has to be synced before its source.
+  io.sync("{top}/tiles")
+  for tray in Tray.all.reversed() { io.sync("{top}/{tray.name}") }
   Folder { top, tile_size: settle_tile_size("{top}/grid.json", tile_size), lock }
 }
 
@@ -69,8 +74,18 @@ pub fn Folder.has_accepted(self, scene: Str) -> Bool {
   false
 }
 
+pub fn Folder.has_done(self, scene: Str, contents: [u8]) -> Bool {
+  earlier = io.read(@scene_file(:done, scene)) catch io.Error { reason: :missing, .. } {
+    return false
+  }
+
+  earlier == contents
+}
+
 // Returns false if someone has taken the file away. They may have cleared out the target too.
 pub fn Folder.move(self, scene: Str, from: Tray, to: Tray) -> Bool {
+  // Receipts only hold for one stay in working/.
+  if io.exists(@receipts(scene)) { io.remove_tree(@receipts(scene)) }
   if not io.exists("{@top}/{to.name}") { io.make_folders("{@top}/{to.name}") }
   io.rename(@scene_file(from, scene), @scene_file(to, scene)) catch e {
     if e.reason is :missing { return false }
@@ -78,6 +93,19 @@ pub fn Folder.move(self, scene: Str, from: Tray, to: Tray) -> Bool {
   }
 
   true
+}
+
+// A receipt is an empty file which says that a piece has been corrected and its tile published.
+// Without it, a restart would believe the rough mask again. Losing one only repeats some work.
+fn Folder.receipts(self, scene: Str) -> Path { "{@top}/receipts/{scene}" }
+
+pub fn Folder.add_receipt(self, scene: Str, place: Place) {
+  io.make_folders(@receipts(scene), durable: false)
+  io.save("{@receipts(scene)}/{place.name()}", [], durable: false)
+}
+
+pub fn Folder.has_receipt(self, scene: Str, place: Place) -> Bool {
+  io.exists("{@receipts(scene)}/{place.name()}")
 }
 
 fn Folder.tile_file(self, place: Place) -> Path { "{@top}/tiles/{place.name()}.json" }

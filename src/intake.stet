@@ -3,7 +3,7 @@ import io
 import ./folder { Folder }
 import ./scenes { Scene }
 
-pub type Verdict = accept(Scene) | reject(Text) | not_yet
+pub type Verdict = accept(Scene) | repeat | reject(Text) | not_yet
 
 // A file that doesn't parse may still be being written. It's rejected once it has stayed the same
 // for this long.
@@ -30,6 +30,9 @@ pub fn Intake.examine(edit self, home: Folder, name: Str, stat: io.Stat) -> Verd
     @suspects[name] = Suspect { stat, since }
     return :not_yet
   }
+
+  // A sender may send a scene twice, and a power failure during a move may leave both its names.
+  if home.has_done(name, contents) { return :repeat }
 
   // Tiles name their sources, so a name mustn't stand for two scenes.
   if home.has_accepted(name) { return :reject("an earlier scene has this name") }

@@ -1,7 +1,9 @@
 // These tests run the real main on a simulated machine, with a fake helper as its child processes.
 import json { Json }
 import tasks
-import server/scenarios { read_file, run_command, start_command, wait, write_file }
+import server/scenarios {
+  power_loss, read_file, remove_file, run_command, start_command, wait, write_file,
+}
 import ./samples { picture }
 import ./tile_files
 
@@ -170,6 +172,14 @@ test "a second scene of the same name is rejected, even while the first is being
   })
 }
 
+test "a scene that's sent twice is only corrected once" {
+  with_machine(() => {
+    send("a", scene(1, ".. ..", truth: "## .."))
+    log = drain_while(5s, "", () => send("a", scene(1, ".. ..", truth: "## ..")))
+    expect log.count("started") == 1 and trays_of("a") == "done"
+  })
+}
+
 test "a helper that can't be run stops the worker, and fails no scene" {
   with_machine(() => {
     Exec.only_scripts = true
@@ -197,7 +207,54 @@ test "the worker waits for scenes until it's stopped, and keeps a second worker 
   })
 }
 
+test "a restart keeps the fallback, and doesn't repeat a piece that turned out cloudy" {
+  with_machine(() => {
+    send("a", scene(1, ".. .."))
+    send("b", scene(2, ".... ...#", truth: "#... ...#"))
+    process = start_command("{command} --helpers 1")
+    wait(15s)
+    process.signal(:kill)
+    expect process.wait_for_exit(5s) == 137 and tile("0_0") == "bBBB" and tile("1_0") == "----"
+    expect not drain().contains(`"b" on tile 0_0`)
+    expect tile("0_0") == "ABBB" and tile("1_0") == "BBBb"
+  })
+}
+
+test "whatever fails, no scene is lost and the next run ends with the same tiles" {
+  set_time_limit(120s)
+  with_machine(() => {
+    send("a", scene(1, "... ...", seconds: 1))
+    send("b", scene(2, "... ...", truth: "#.. ...", seconds: 1))
+    _ = simulate(() => run_command("{command} --once"))
+    expect tile("0_0") is "----" | "bBBB" | "AAAA" | "ABBB"
+
+    // A helper may have been killed on every try. The operator then sends its scene again.
+    for name in ["a", "b"] {
+      if read_file("m/failed/{name}.json") is some(contents) {
+        remove_file("m/failed/{name}.json")
+        write_file("m/inbox/{name}.json", contents)
+      }
+    }
+
+    _ = drain()
+    power_loss()
+    expect tile("0_0") == "ABBB" and tile("1_0") == "B-B-"
+    expect trays_of("a") == "done" and trays_of("b") == "done"
+  })
+}
+
+test "a damaged tile stops the worker, and is left as it is" {
+  with_machine(() => {
+    write_file("m/tiles/0_0.json", "torn")
+    send("a", scene(1, ".. .."))
+    ran = run_command(command)
+    expect ran.exit_code == 1 and ran.stderr.contains("is damaged")
+    expect read_file("m/tiles/0_0.json") == "torn" and trays_of("a") == "working"
+  })
+}
+
 test "a bad command line exits with 2" {
+  set_time_limit(120s)
   with_machine(() => {
     expect run_command(
       each("m", "m --helper h --helpers 0", "m --helper h --tile-size 0")

@@ -1,12 +1,14 @@
 // The event loop. It takes in scenes, keeps the helpers busy, and publishes what they find.
+import io
 import system
 import tasks
 import ./contests { Outcome }
 import ./folder { Folder, Tray }
 import ./helpers { Ending, Helpers }
 import ./intake { Intake }
+import ./pieces { Piece }
 import ./protocol
-import ./scenes { Scene }
+import ./scenes
 import ./schedule { Job, Schedule }
 
 // The inbox is listed and not watched, so that it can be on a network disk.
@@ -16,7 +18,7 @@ type Worker { home: Folder, intake: Intake, helpers: Helpers, schedule: Schedule
 
 pub type Until = canceled | idle
 
-// However it ends, it stops the helpers first. Their scenes stay in working/.
+// However it ends, it stops the helpers first. Their scenes stay in working/ for the next run.
 pub fn run(take home: Folder, take pool: Helpers, max_helpers: Size, until: Until) {
   plan = Schedule.new(max_helpers)
   var worker = Worker { home, intake: Intake.new(), helpers: pool, schedule: plan }
@@ -31,6 +33,7 @@ pub fn run(take home: Folder, take pool: Helpers, max_helpers: Size, until: Unti
 }
 
 fn Worker.work(edit self, until: Until) {
+  @resume()
   var next_listing = Clock.monotonic()
   while not tasks.is_canceled() {
     var is_inbox_empty = false
@@ -46,20 +49,39 @@ fn Worker.work(edit self, until: Until) {
   }
 }
 
+// Takes up the scenes that an earlier run left unfinished.
+fn Worker.resume(edit self) {
+  for (name, _) in @home.scenes(:working) {
+    scene = scenes.parse(io.read(@home.scene_file(:working, name))) catch scenes.Invalid(e) {
+      @reject(name, :working, e.reason)
+      continue
+    }
+
+    var cut = List<Piece>()
+    for piece in scene.cut(name, @home.tile_size) {
+      if not @home.has_receipt(name, piece.place) { cut.push(piece) }
+    }
+
+    @enter(name, cut)
+  }
+}
+
 // Returns false if it left a scene in the inbox for later.
 fn Worker.take_arrivals(edit self) -> Bool {
   var took_all = true
   for (name, stat) in @home.scenes(:inbox) {
+    // A second file of the same name has to wait until the first is settled.
     if @schedule.has(name) {
       took_all = false
       continue
     }
 
     match @intake.examine(@home, name, stat) {
-      :accept(scene) => if @home.move(name, :inbox, :working) { @enter(name, scene) }
-      :reject(reason) => if @home.move(name, :inbox, :rejected) {
-        Log.line("{name}: rejected: {system.unquoted_line(reason)}")
+      :accept(scene) => if @home.move(name, :inbox, :working) {
+        @enter(name, scene.cut(name, @home.tile_size))
       }
+      :repeat => if @home.move(name, :inbox, :done) { Log.line("{name}: already done") }
+      :reject(reason) => @reject(name, :inbox, reason)
       :not_yet => took_all = false
     }
   }
@@ -67,8 +89,14 @@ fn Worker.take_arrivals(edit self) -> Bool {
   took_all
 }
 
-fn Worker.enter(edit self, name: Str, scene: Scene) {
-  @schedule.add(name, scene.cut(name, @home.tile_size), place => @home.load_tile(place))
+fn Worker.enter(edit self, name: Str, take cut: List<Piece>) {
+  @schedule.add(name, cut, place => @home.load_tile(place))
+}
+
+fn Worker.reject(self, name: Str, from: Tray, reason: Str) {
+  if @home.move(name, from, :rejected) {
+    Log.line("{name}: rejected: {system.unquoted_line(reason)}")
+  }
 }
 
 fn Worker.dispatch(edit self) {
@@ -94,6 +122,7 @@ fn Worker.finish(edit self, job: Job, ending: Ending) {
   match @schedule.finish(job, outcome) {
     :merged(replaced) => {
       if replaced > 0 { @home.publish(job.place, @schedule.tile(job.place)) }
+      @home.add_receipt(job.scene, job.place)
       log(job, "replaced {replaced.with_noun("cell", "cells")}")
     }
     :given_up => log(job, "given up")
