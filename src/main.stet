@@ -27,10 +27,13 @@ Options is cli.Cli {
 type HelperCount = Size where it >= 1, "must be at least 1"
 type Timeout = Duration where it > 0s, "must be more than 0s"
 
-fn serve(options: Options) {
+fn serve(options: Options) -> u8 {
   home = Folder.open(options.top.path(), options.tile_size)
   pool = Helpers.new(options.helper, options.timeout)
-  worker.run(home, pool, options.max_helpers, if options.once { :idle } else { :canceled })
+  until: worker.Until = if options.once { :idle } else { :canceled }
+  set_aside = worker.run(home, pool, options.max_helpers, until)
+  if set_aside == 0 { return 0 }
+  io.report(3, "mosaic: scenes that failed or were rejected: {set_aside}")
 }
 
 fn main() -> u8 {
@@ -38,8 +41,7 @@ fn main() -> u8 {
 
   // A signal cancels the work, which then needs long enough to stop its helpers.
   (exit_code, received) = sockets.until_signal([:int, :term, :hup], helpers.grace * 2, () => {
-    serve(options) catch e { return io.report(1, "mosaic: {e}") }
-    0
+    serve(options) catch e { io.report(1, "mosaic: {e}") }
   })
 
   if received is some(signal) { Signals.exit_with_signal(signal) }

@@ -52,9 +52,9 @@ fn send(name: Str, sent: Scene) { write_file("m/inbox/{name}.json", json.encode(
 const command = "m --helper correct --tile-size 2"
 
 // Runs the worker until it has nothing left to do, and returns its log.
-fn drain(more: Str = "") -> Text {
+fn drain(more: Str = "", exit_code: Int = 0) -> Text {
   ran = run_command("{command} --once {more}")
-  expect ran.exit_code == 0
+  expect ran.exit_code == exit_code
   ran.stderr
 }
 
@@ -110,15 +110,15 @@ test "a piece whose helper keeps failing gives way to its fallback" {
     )
     send("a", scene(1, ".. .."))
     send("b", broken)
-    expect drain("--timeout 30s").count(reason) == 3
+    expect drain("--timeout 30s", exit_code: 3).count(reason) == 3
     expect tile() == "AAAA" and trays_of("b") == "failed"
   })
 }
 
 // Runs the worker to its end, and does `meanwhile` after it has run for `delay`.
-fn drain_while(delay: Duration, more: Str, meanwhile: concurrent fn()) -> Text {
+fn drain_while(delay: Duration, more: Str, exit_code: Int = 0, meanwhile: concurrent fn()) -> Text {
   (log, _) = tasks.all(
-    () => drain(more),
+    () => drain(more, exit_code),
     () => {
       wait(delay)
       meanwhile()
@@ -151,7 +151,7 @@ test "a bad scene is rejected, and holds up no other" {
     send("ragged", scene(2, ".. ."))
     send("future", Scene { ..scene(2, ".. .."), captured: "2207-01-02T00:00:00Z" })
     write_file("m/inbox/torn.json", `{"captured":`)
-    expect drain().count(": rejected: ") == 3 and tile() == "AAAA"
+    expect drain(exit_code: 3).count(": rejected: ") == 3 and tile() == "AAAA"
     expect trays_of(each("ragged", "future", "torn")) == "rejected"
   })
 }
@@ -167,7 +167,7 @@ test "a file that's still being written is waited for" {
 test "a second scene of the same name is rejected, even while the first is being corrected" {
   with_machine(() => {
     send("a", scene(1, ".. ##"))
-    _ = drain_while(5s, "", () => send("a", scene(2, ".. ..")))
+    _ = drain_while(5s, "", exit_code: 3, () => send("a", scene(2, ".. ..")))
     expect tile() == "AAaa" and trays_of("a") == "done rejected"
   })
 }

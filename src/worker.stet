@@ -14,12 +14,19 @@ import ./schedule { Job, Schedule }
 // The inbox is listed and not watched, so that it can be on a network disk.
 const inbox_interval = 500ms
 
-type Worker { home: Folder, intake: Intake, helpers: Helpers, schedule: Schedule }
+type Worker {
+  home: Folder,
+  intake: Intake,
+  helpers: Helpers,
+  schedule: Schedule,
+  scenes_set_aside: Size = 0,
+}
 
 pub type Until = canceled | idle
 
 // However it ends, it stops the helpers first. Their scenes stay in working/ for the next run.
-pub fn run(take home: Folder, take pool: Helpers, max_helpers: Size, until: Until) {
+// Returns how many scenes failed or were rejected.
+pub fn run(take home: Folder, take pool: Helpers, max_helpers: Size, until: Until) -> Size {
   plan = Schedule.new(max_helpers)
   var worker = Worker { home, intake: Intake.new(), helpers: pool, schedule: plan }
   worker.work(until) catch e {
@@ -30,6 +37,7 @@ pub fn run(take home: Folder, take pool: Helpers, max_helpers: Size, until: Unti
   }
 
   worker.helpers.stop_all()
+  worker.scenes_set_aside
 }
 
 fn Worker.work(edit self, until: Until) {
@@ -93,8 +101,9 @@ fn Worker.enter(edit self, name: Str, take cut: List<Piece>) {
   @schedule.add(name, cut, place => @home.load_tile(place))
 }
 
-fn Worker.reject(self, name: Str, from: Tray, reason: Str) {
+fn Worker.reject(edit self, name: Str, from: Tray, reason: Str) {
   if @home.move(name, from, :rejected) {
+    @scenes_set_aside += 1
     Log.line("{name}: rejected: {system.unquoted_line(reason)}")
   }
 }
@@ -112,6 +121,7 @@ fn Worker.dispatch(edit self) {
   }
 
   for settled in review.settled {
+    if settled.has_failed { @scenes_set_aside += 1 }
     tray: Tray = if settled.has_failed { :failed } else { :done }
     if @home.move(settled.scene, :working, tray) { Log.line("{settled.scene}: {tray.name}") }
   }
