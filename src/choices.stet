@@ -1,6 +1,6 @@
 // Decides which of a tile's pieces deserve a helper, going by their rough masks. A wrong choice
 // here wastes time, but can't harm the tile or lose a piece.
-import ./cells { Grade }
+import ./cells { Cell, Grade }
 import ./contests { Contest, Entrant }
 import ./pieces { Piece }
 
@@ -29,8 +29,14 @@ fn worth(view: Grade, shown: Grade) -> Int {
   }
 }
 
+spec fn is_no_worse(grades: [Grade], shown: [Cell]) -> Bool {
+  grades.size == shown.size and every i in 0..shown.size { not shown[i].grade().beats(grades[i]) }
+}
+
 // What the tile would show if the chosen entrants all kept their promises.
 fn forecast(contest: Contest, is_chosen: fn(Entrant) -> Bool) -> List<Grade> {
+  claim is_no_worse(result, contest.tile.cells)
+
   var grades = contest.tile.cells.map(cell => cell.grade())
   for _, entrant in contest.entrants {
     if not is_chosen(entrant) { continue }
@@ -45,6 +51,10 @@ fn forecast(contest: Contest, is_chosen: fn(Entrant) -> Bool) -> List<Grade> {
 
 // Whether there's a cell where the piece improves on `shown`, and no rival promises more.
 fn leads(piece: Piece, shown: [Grade], best: [Grade]) -> Bool {
+  claim if result {
+    any i in 0..shown.size { i < piece.rough.size and piece.promise(i).improves(shown[i]) }
+  }
+
   for i, grade in shown {
     if piece.promise(i) == best[i] and best[i].improves(grade) { return true }
   }
@@ -69,13 +79,24 @@ pub fn overtaken(contest: Contest) -> List<Text> {
   })
 }
 
+spec fn is_worth_starting(contest: Contest, scene: Str) -> Bool {
+  contest.entrants.get(scene) is some(entrant)
+    and entrant.stage is :waiting
+    and not contests.is_beaten(entrant.piece, contest.tile.cells)
+}
+
 // The waiting piece that would add most to what the running ones promise. A piece that leads in no
 // cell is a fallback, and isn't offered until a rival falls short.
 pub fn best_offer(contest: Contest) -> Offer? {
+  // No helper is spent on a piece that the tile has already beaten.
+  claim if result is some(offer) { is_worth_starting(contest, offer.scene) }
+
   expected = forecast(contest, entrant => entrant.stage is :running)
   best = forecast(contest, _ => true)
   var chosen: Offer? = none
   for scene, entrant in contest.entrants {
+    invariant if chosen is some(leader) { is_worth_starting(contest, leader.scene) }
+
     if entrant.stage is not :waiting or not leads(entrant.piece, expected, best) { continue }
     var total = 0
     for i, grade in expected { total += worth(entrant.piece.promise(i), grade) }

@@ -31,7 +31,7 @@ pub type Contest {
   }
 
 // The tile is clear and at least as new wherever the piece looks clear, and has no hole for it.
-spec fn is_beaten(piece: Piece, shown: [Cell]) -> Bool {
+pub spec fn is_beaten(piece: Piece, shown: [Cell]) -> Bool {
   shown.size == piece.rough.size and every i in 0..shown.size {
     match piece.rough[i] {
       none => true
@@ -91,6 +91,13 @@ pub fn Contest.finish(edit self, scene: Str, outcome: Outcome) -> Fate {
 
   claim tiles.never_worse((old @tile).cells, @tile.cells)
   claim outcome is :corrected(_) or @tile == old @tile
+
+  // An answer is credited to the scene that the helper was correcting.
+  claim if outcome is :corrected(found) {
+    every i in 0..found.size {
+      @tile.cells[i] == (old @tile).cells[i].merged(found[i], (old @entrants)[scene].piece.source)
+    }
+  }
 
   // Its rivals all stay, and so does the piece itself if it was only canceled.
   claim every other: Text {
