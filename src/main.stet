@@ -4,6 +4,7 @@ import io
 import sockets
 import ./folder { Folder }
 import ./helpers { Helpers }
+import ./schedule { HelperCount }
 import ./tiles { TileSize }
 import ./worker
 
@@ -24,7 +25,6 @@ Options is cli.Cli {
   timeout as "--timeout DURATION"
 }
 
-type HelperCount = Size where it >= 1, "must be at least 1"
 type Timeout = Duration where it > 0s, "must be more than 0s"
 
 fn serve(options: Options) -> u8 {

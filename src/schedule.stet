@@ -7,6 +7,8 @@ import ./contests { Contest, Fate, Outcome }
 import ./pieces { Piece, Place }
 import ./tiles { Tile }
 
+pub type HelperCount = Int where it >= 1
+
 // Names a piece.
 pub data Job { scene: Text, place: Place }
 
@@ -18,7 +20,7 @@ pub data Review { canceled: List<Job>, settled: List<Settled> }
 type Progress { pieces_left: Size, has_failed: Bool = false }
 
 pub type Schedule {
-  max_helpers: Size,
+  max_helpers: HelperCount,
   // The jobs whose helpers haven't exited, even if they've been canceled.
   busy: Set<Job> = Set(),
   contests: Map<Place, Contest> = Map(),
@@ -30,7 +32,7 @@ pub type Schedule {
 }
   claim @busy.size <= @max_helpers
 
-pub fn Schedule.new(max_helpers: Size) -> Schedule { Schedule { max_helpers } }
+pub fn Schedule.new(max_helpers: HelperCount) -> Schedule { Schedule { max_helpers } }
 
 pub fn Schedule.is_idle(self) -> Bool { @contests.is_empty() }
 pub fn Schedule.has(self, scene: Str) -> Bool { @scenes.has(scene) }

@@ -9,7 +9,7 @@ import ./intake { Intake }
 import ./pieces { Piece }
 import ./protocol
 import ./scenes
-import ./schedule { Job, Schedule }
+import ./schedule { HelperCount, Job, Schedule }
 
 // The inbox is listed and not watched, so that it can be on a network disk.
 const inbox_interval = 500ms
@@ -26,7 +26,7 @@ pub type Until = canceled | idle
 
 // However it ends, it stops the helpers first. Their scenes stay in working/ for the next run.
 // Returns how many scenes failed or were rejected.
-pub fn run(take home: Folder, take pool: Helpers, max_helpers: Size, until: Until) -> Size {
+pub fn run(take home: Folder, take pool: Helpers, max_helpers: HelperCount, until: Until) -> Size {
   plan = Schedule.new(max_helpers)
   var worker = Worker { home, intake: Intake.new(), helpers: pool, schedule: plan }
   worker.work(until) catch e {
