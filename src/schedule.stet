@@ -95,6 +95,9 @@ pub fn Schedule.review(edit self) -> Review {
 pub fn Schedule.start_next(edit self) -> Job? {
   require @changed.is_empty()
 
+  claim if result is some(job) { (old @busy).size < @max_helpers and @busy.has(job) }
+  claim every job in old @busy { @busy.has(job) }
+
   if @busy.size >= @max_helpers { return none }
   job = try @best_job()
   @busy.add(job)
