@@ -16,3 +16,26 @@
 4. A helper is only started on a piece that would improve the picture, and no more helpers run
    than were asked for.
 5. A crash or a power failure loses no scene, and never leaves a tile half written.
+
+## Other rules
+- Cloud fills an empty cell, and is marked cloudy. Newer cloud replaces older cloud if its piece is
+  corrected anyway, but no helper is started for that.
+- Between two scenes of the same capture time and sky, the one that's corrected first keeps the cell.
+- Clearing a cloudy or empty cell is worth a year of staleness, and no cell is worth more. Cloud in
+  an empty cell is worth one second. Between equal pieces, the newer scene goes first.
+- A piece waits as a fallback while better ones, running or waiting, promise all its cells.
+- After three cancels on a tile with no answer in between, its helpers are left to finish, so that
+  a stream of better scenes can't keep it stale.
+- A canceled helper counts toward `--helpers` until it has exited.
+- The helper's mask overrules the rough one, either way. A piece whose rough mask promises nothing
+  is never looked at.
+- A helper fails if it exits with an error, times out, leaves a process running or prints anything
+  but the mask. It's tried again at once, and a restart resets the count of tries.
+- A helper that can't be started, a damaged tile or a disk error stops the worker. Its scenes stay
+  in working/.
+- A scene is rejected if it's dated over an hour ahead, since it would hold its cells for good.
+- A scene whose name is in done/ or failed/ is rejected, but an exact copy of one in done/ counts as
+  done. Those folders may be cleared out, and their names are then no longer checked.
+- The inbox is read twice a second. Only regular files that end in .json count. One that doesn't
+  parse is rejected once it has stayed the same for 10 seconds.
+- Only one worker can use a folder at a time.
