@@ -23,7 +23,8 @@ pub Unusable is Shown {
   }
 }
 
-data Grid is Json { tile_size: TileSize }
+data Grid { tile_size: TileSize }
+Grid is Json { is_saved = true }
 
 const default_tile_size = 64
 

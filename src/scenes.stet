@@ -7,7 +7,7 @@ import ./tiles { TileSize }
 
 // x and y are the mask's top left cell on the grid.
 pub type Scene { pub readonly captured: Moment, x: u32, y: u32, mask: Rows }
-Scene is Json
+Scene is Json { is_saved = true }
 
 type Rows = List<Text>
   where is_rectangle(it), "must be rows of one length, made of . (clear), # (cloud) and - (outside)"

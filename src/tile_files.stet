@@ -3,8 +3,9 @@ import json { Json }
 import ./cells { Cell, Sky, Source }
 import ./tiles { Tile, TileSize }
 
-data TileFile is Json { size: TileSize, sources: List<Entry>, cells: List<Size?> }
-data Entry is Json { scene: Text, captured: Moment, sky: Sky }
+data TileFile { size: TileSize, sources: List<Entry>, cells: List<Size?> }
+data Entry { scene: Text, captured: Moment, sky: Sky }
+TileFile is Json { is_saved = true }
 
 pub data Damaged { reason: Text }
 
