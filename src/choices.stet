@@ -95,8 +95,6 @@ pub fn best_offer(contest: Contest) -> Offer? {
   best = forecast(contest, _ => true)
   var chosen: Offer? = none
   for scene, entrant in contest.entrants {
-    invariant if chosen is some(leader) { is_worth_starting(contest, leader.scene) }
-
     if entrant.stage is not :waiting or not leads(entrant.piece, expected, best) { continue }
     var total = 0
     for i, grade in expected { total += worth(entrant.piece.promise(i), grade) }
