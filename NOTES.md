@@ -20,7 +20,7 @@
 ## Other rules
 - Cloud fills an empty cell, and is marked cloudy. Newer cloud replaces older cloud if its piece is
   corrected anyway, but no helper is started for that.
-- Between two scenes of the same capture time and sky, the one that's corrected first keeps the cell.
+- Between two scenes of the same capture time and sky, the first to be corrected keeps the cell.
 - Clearing a cloudy or empty cell is worth a year of staleness, and no cell is worth more. Cloud in
   an empty cell is worth one second. Between equal pieces, the newer scene goes first.
 - A piece waits as a fallback while better ones, running or waiting, promise all its cells.
