@@ -2,7 +2,7 @@
 import json { Json }
 import tasks
 import server/scenarios {
-  power_loss, read_file, remove_file, run_command, start_command, wait, write_file,
+  power_loss, read_file, remove_file, run_command, set_disk_fault, start_command, wait, write_file,
 }
 import ./samples { picture }
 import ./tile_files
@@ -177,6 +177,24 @@ test "a scene that's sent twice is only corrected once" {
     send("a", scene(1, ".. ..", truth: "## .."))
     log = drain_while(5s, "", () => send("a", scene(1, ".. ..", truth: "## ..")))
     expect log.count("started") == 1 and trays_of("a") == "done"
+  })
+}
+
+test "a copy of a scene counts as done, even if it's seen just as the scene is settled" {
+  with_machine(() => {
+    // On a slow disk, the inbox is due to be read again by the time that the tile is published.
+    set_disk_fault(:slow(1s))
+    send("a", scene(1, ".. ..", seconds: 60))
+    log = drain_while(50s, "", () => send("a", scene(1, ".. ..", seconds: 60)))
+    expect log.count("started") == 1 and trays_of("a") == "done"
+  })
+}
+
+test "a scene with no pieces counts as done, if a power cut left it under both its names" {
+  with_machine(() => {
+    send("a", scene(1, "-- --"))
+    write_file("m/working/a.json", json.encode(scene(1, "-- --")))
+    expect drain().lines() == [`"a": done`, `"a": already done`] and trays_of("a") == "done"
   })
 }
 

@@ -35,8 +35,10 @@ pub type Schedule {
 pub fn Schedule.new(max_helpers: HelperCount) -> Schedule { Schedule { max_helpers } }
 
 pub fn Schedule.is_idle(self) -> Bool { @contests.is_empty() }
-pub fn Schedule.has(self, scene: Str) -> Bool { @scenes.has(scene) }
 pub fn Schedule.tile(self, place: Place) -> read Tile { @contests[place].tile }
+
+// A scene is held until a review has reported it as settled, since its file only moves on then.
+pub fn Schedule.has(self, scene: Str) -> Bool { @scenes.has(scene) }
 
 pub fn Schedule.piece(self, job: Job) -> read Piece {
   @contests[job.place].entrants[job.scene].piece
@@ -51,8 +53,8 @@ pub fn Schedule.add<E>(
 ) {
   require not @scenes.has(scene)
 
-  if cut.is_empty() { return @settled.push(Settled { scene, has_failed: false }) }
   @scenes[scene] = Progress { pieces_left: cut.size }
+  if cut.is_empty() { @settled.push(Settled { scene, has_failed: false }) }
   for piece in take cut {
     place = piece.place
     if not @contests.has(place) { @contests[place] = Contest.new(load(place)) }
@@ -88,6 +90,7 @@ pub fn Schedule.review(edit self) -> Review {
     if @contests[place].entrants.is_empty() { @contests.swap_remove(place) }
   }
 
+  for settled in @settled { @scenes.swap_remove(settled.scene) }
   Review { canceled, settled: replace(edit @settled, []) }
 }
 
@@ -127,7 +130,7 @@ fn Schedule.update_offer(edit self, place: Place) {
 fn Schedule.count_off_piece(edit self, scene: Str) {
   edit progress = @scenes[scene]
   progress.pieces_left -= 1
-  if progress.pieces_left > 0 { return }
-  @settled.push(Settled { scene, has_failed: progress.has_failed })
-  @scenes.swap_remove(scene)
+  if progress.pieces_left == 0 {
+    @settled.push(Settled { scene, has_failed: progress.has_failed })
+  }
 }
