@@ -23,6 +23,8 @@ pub type Contest {
   pub readonly entrants: Map<Text, Entrant> = Map(),
   pub readonly cancels_since_answer: Size = 0,
 }
+  claim every scene, entrant in @entrants { entrant.piece.source.scene == scene }
+
   // Only a helper's answer changes the tile. Until then, a piece that may be needed is kept.
   claim every method except [finish] {
     @tile == (old self).tile and every scene, entrant in (old self).entrants {
@@ -38,6 +40,16 @@ pub spec fn is_beaten(piece: Piece, shown: [Cell]) -> Bool {
       some(:cloudy) => shown[i] is :filled(_, _)
       some(:clear) => shown[i] is :filled(:clear, rival) and rival.captured >= piece.source.captured
     }
+  }
+}
+
+// Each cell that has changed names the piece's scene, and lies in that scene's footprint.
+pub spec fn is_only_changed_by(piece: Piece, was: [Cell], now: [Cell]) -> Bool {
+  now.size == was.size and every i in 0..was.size {
+    now[i] == was[i]
+      or (now[i] is :filled(_, source)
+        and source == piece.source
+        and piece.rough.get(i) is some(some(_)))
   }
 }
 
@@ -89,7 +101,13 @@ pub fn Contest.cancel(edit self, scene: Str) {
 pub fn Contest.finish(edit self, scene: Str, outcome: Outcome) -> Fate {
   require @entrants.has(scene)
 
+  // Every caller has to prove this, as the worker does by way of `protocol.read_answer`.
+  proved require if outcome is :corrected(found) {
+    pieces.is_in_footprint(found, @entrants[scene].piece)
+  }
+
   claim tiles.never_worse((old @tile).cells, @tile.cells)
+  claim is_only_changed_by((old @entrants)[scene].piece, (old @tile).cells, @tile.cells)
   claim outcome is :corrected(_) or @tile == old @tile
 
   // An answer is credited to the scene that the helper was correcting.

@@ -1,8 +1,10 @@
 // Plays random nights against the schedule, with masks that lie and helpers that finish in any
 // order or fail. The checks are written from the spec, and use none of the program's comparisons.
-import ./cells { Cell, Sky }
+import ./cells { Cell, Mask, Sky }
 import ./contests { Outcome }
+import ./masks
 import ./pieces { Piece }
+import ./protocol
 import ./samples
 import ./schedule { Job, Schedule }
 import ./tiles { Tile }
@@ -43,6 +45,14 @@ fn Night.arrive(edit self, scene: Scene) {
   @schedule.add(name, cut, place => Tile.of(copy @published[place.column * 4..][..4]))
 }
 
+// The helper prints the truth, even outside the footprint, and the worker's own reader reads it.
+fn Night.answer(self, job: Job) -> Mask {
+  truth = @scenes[job.scene].truth[job.place.column * 4..][..4]
+  printed = truth.map(sky => masks.mark_of(sky))
+  protocol.read_answer(@schedule.piece(job), concat([printed[..2], "\n", printed[2..]]))
+    else panic("it's a mask of the window")
+}
+
 // A canceled helper that's asked to answer does so, as if it had finished just in time.
 fn Night.end(edit self, pick: Int, answers: Bool) {
   if @running.is_empty() { return }
@@ -50,15 +60,19 @@ fn Night.end(edit self, pick: Int, answers: Bool) {
   first = job.place.column * 4
   was_canceled = @canceled.swap_remove(job)
   var outcome: Outcome = if was_canceled { :stopped } else { :failed }
-  if answers {
-    outcome = :corrected(copy @scenes[job.scene].truth[first..][..4])
-  }
+  if answers { outcome = :corrected(@answer(job)) }
 
   _ = @schedule.finish(job, outcome)
 
   for i, cell in @schedule.tile(job.place).cells {
     if @published[first + i] is :filled(:clear, earlier) {
       expect cell is :filled(:clear, later) and later.captured >= earlier.captured
+    }
+
+    if cell is :filled(sky, source) {
+      scene = @scenes[source.scene]
+      expect scene.rough[first + i] is not none and scene.truth[first + i] == sky
+      expect source.captured == time_of(scene.day)
     }
 
     @published[first + i] = cell
@@ -113,7 +127,6 @@ test "every night ends with the freshest clear view of each cell" (
 
   expect night.schedule.is_idle() and night.has_failed.size == night.scenes.size
   for at, cell in night.published {
-    if cell is :filled(sky, source) { expect night.scenes[source.scene].truth[at] == sky }
     for name, scene in night.scenes {
       if night.has_failed[name] or scene.rough[at] is none or scene.truth[at] is none { continue }
       expect cell is not :empty

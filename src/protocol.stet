@@ -22,10 +22,7 @@ pub fn max_answer_bytes(piece: Piece) -> Int { (piece.window.width + 2) * piece.
 // Returns the mask that a helper printed, or none if it isn't a mask of the piece's window.
 pub fn read_answer(piece: Piece, output: [u8]) -> Mask? {
   // Whatever a helper says, a scene can't fill a cell outside its footprint.
-  claim if result is some(found) {
-    found.size == piece.rough.size
-      and every i in 0..found.size { piece.rough[i] is not none or found[i] is none }
-  }
+  claim if result is some(found) { pieces.is_in_footprint(found, piece) }
 
   window = piece.window
   rows = (try output.utf8()).lines()

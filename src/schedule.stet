@@ -3,7 +3,7 @@
 // Add scenes and report finished jobs, then call `review`, and then `start_next` until it returns
 // none. A tile is only held here while it has pieces.
 import ./choices { Offer }
-import ./contests { Contest, Fate, Outcome }
+import ./contests { Contest, Entrant, Fate, Outcome }
 import ./pieces { Piece, Place }
 import ./tiles { Tile }
 
@@ -31,6 +31,11 @@ pub type Schedule {
   settled: List<Settled> = [],
 }
   claim @busy.size <= @max_helpers
+
+// The piece that a job names, with its stage and its count of failures.
+pub spec fn Schedule.entrant(self, job: Job) -> Entrant? {
+  (try @contests.get(job.place)).entrants.get(job.scene)
+}
 
 pub fn Schedule.new(max_helpers: HelperCount) -> Schedule { Schedule { max_helpers } }
 
@@ -67,6 +72,9 @@ pub fn Schedule.add<E>(
 // review, which drops the fallbacks that it has beaten.
 pub fn Schedule.finish(edit self, job: Job, outcome: Outcome) -> Fate {
   require @busy.has(job)
+  proved require if outcome is :corrected(found) {
+    @entrant(job) is some(entrant) and pieces.is_in_footprint(found, entrant.piece)
+  }
 
   @busy.swap_remove(job)
   @changed.add(job.place)
