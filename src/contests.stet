@@ -23,14 +23,37 @@ pub type Contest {
   pub readonly entrants: Map<Text, Entrant> = Map(),
   pub readonly cancels_since_answer: Size = 0,
 }
-  claim every scene, entrant in @entrants { entrant.piece.source.scene == scene }
+  claim every scene, entrant in @entrants {
+    entrant.piece.source.scene == scene and entrant.failures < 3
+  }
 
   // Only a helper's answer changes the tile. Until then, a piece that may be needed is kept.
   claim every method except [finish] {
     @tile == (old self).tile and every scene, entrant in (old self).entrants {
-      is_beaten(entrant.piece, @tile.cells) or @entrants.get(scene)?.piece == entrant.piece
+      is_beaten(entrant.piece, @tile.cells) or is_kept(entrant, @entrants.get(scene))
     }
   }
+
+// The piece is still there, and has used up no more of its tries.
+pub spec fn is_kept(was: Entrant, now: Entrant?) -> Bool {
+  now is some(entrant) and entrant.piece == was.piece and entrant.failures == was.failures
+}
+
+// What the end of a helper does to its own piece. The piece waits again after a cancel, which costs
+// it no try, and after its first and second failures. The 3 is the README's, and is written out so
+// that a slip in `max_tries` can't change the claim too.
+pub spec fn is_due(was: Entrant, outcome: Outcome, fate: Fate, now: Entrant?) -> Bool {
+  match outcome {
+    :corrected(_) => fate is :merged(_) and now is none
+    :stopped => fate is :kept and is_kept(was, now) and now?.stage == :waiting
+    :failed if was.failures + 1 < 3 => fate is :kept
+      and now is some(entrant)
+      and entrant.piece == was.piece
+      and entrant.failures == was.failures + 1
+      and entrant.stage is :waiting
+    :failed => fate is :given_up and now is none
+  }
+}
 
 // The tile is clear and at least as new wherever the piece looks clear, and has no hole for it.
 pub spec fn is_beaten(piece: Piece, shown: [Cell]) -> Bool {
@@ -68,6 +91,9 @@ pub fn Contest.new(take tile: Tile) -> Contest { Contest { tile } }
 
 pub fn Contest.add(edit self, take piece: Piece) {
   require not @entrants.has(piece.source.scene)
+
+  claim @entrants.get((old piece).source.scene)
+    == Entrant { piece: old piece, stage: :waiting, failures: 0 }
 
   scene = copy piece.source.scene
   @entrants[scene] = Entrant { piece }
@@ -117,12 +143,12 @@ pub fn Contest.finish(edit self, scene: Str, outcome: Outcome) -> Fate {
     }
   }
 
-  // Its rivals all stay, and so does the piece itself if it was only canceled.
+  // Its rivals all stay.
   claim every other: Text {
     other == scene or @entrants.get(other) == (old @entrants).get(other)
   }
 
-  claim if outcome is :stopped { @entrants.get(scene)?.piece == (old @entrants)[scene].piece }
+  claim is_due((old @entrants)[scene], outcome, result, @entrants.get(scene))
 
   edit entrant = @entrants[scene]
   entrant.stage = :waiting
