@@ -15,6 +15,8 @@ pub type Outcome = corrected(Mask) | stopped | failed
 // What became of its piece.
 pub type Fate = merged(replaced: Size) | kept | given_up
 
+pub spec fn Fate.has_changed_tile(self) -> Bool { self is :merged(replaced) and replaced > 0 }
+
 pub const max_tries = 3
 
 // The entrants are keyed by their scenes' names.
@@ -135,6 +137,7 @@ pub fn Contest.finish(edit self, scene: Str, outcome: Outcome) -> Fate {
   claim tiles.never_worse((old @tile).cells, @tile.cells)
   claim is_only_changed_by((old @entrants)[scene].piece, (old @tile).cells, @tile.cells)
   claim outcome is :corrected(_) or @tile == old @tile
+  claim result.has_changed_tile() == (@tile != old @tile)
 
   // An answer is credited to the scene that the helper was correcting.
   claim if outcome is :corrected(found) {

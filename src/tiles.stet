@@ -35,6 +35,9 @@ pub fn Tile.merge(edit self, source: Frozen<Source>, found: Mask) -> Size {
     @cells[i] == (old @cells)[i] or (found[i] is some(sky) and @cells[i] == :filled(sky, source))
   }
 
+  // The tile is only published if this count isn't 0.
+  claim (result == 0) == (@cells == old @cells)
+
   // No clear view is wasted.
   claim every i in 0..found.size {
     if found[i] is some(:clear) {
