@@ -2,6 +2,7 @@
 //
 // Add scenes and report finished jobs, then call `review`, and then `start_next` until it returns
 // none. A tile is only held here while it has pieces.
+import ./cells { Cell }
 import ./choices { Offer }
 import ./contests { Contest, Entrant, Fate, Outcome }
 import ./pieces { Piece, Place }
@@ -32,9 +33,29 @@ pub type Schedule {
 }
   claim @busy.size <= @max_helpers
 
+  // Only a helper's answer changes a tile. Until then, a piece that may be needed is kept.
+  claim every method except [finish] { loses_nothing((old self).contests, @contests) }
+
+// Each tile is as it was, with all the pieces that it hasn't beaten. It's only let go if there are
+// none of those.
+spec fn loses_nothing(was: Map<Place, Contest>, now: Map<Place, Contest>) -> Bool {
+  every place, contest in was {
+    (not now.has(place) or now[place].tile == contest.tile)
+      and every scene, entrant in contest.entrants {
+        contests.is_beaten(entrant.piece, contest.tile.cells)
+          or (now.has(place) and contests.is_kept(entrant, now[place].entrants.get(scene)))
+      }
+  }
+}
+
 // The piece that a job names, with its stage and its count of failures.
 pub spec fn Schedule.entrant(self, job: Job) -> Entrant? {
   (try @contests.get(job.place)).entrants.get(job.scene)
+}
+
+// The cells of a tile, or none at all if it isn't held.
+pub spec fn Schedule.shown(self, place: Place) -> [Cell] {
+  if @contests.get(place) is some(contest) { contest.tile.cells } else { [] }
 }
 
 pub fn Schedule.new(max_helpers: HelperCount) -> Schedule { Schedule { max_helpers } }
@@ -61,6 +82,14 @@ pub fn Schedule.add<E>(
   @scenes[scene] = Progress { pieces_left: cut.size }
   if cut.is_empty() { @settled.push(Settled { scene, has_failed: false }) }
   for piece in take cut {
+    invariant every held, contest in old @contests {
+      @contests.has(held)
+        and @contests[held].tile == contest.tile
+        and every name, entrant in contest.entrants {
+          @contests[held].entrants.get(name) == entrant
+        }
+    }
+
     place = piece.place
     if not @contests.has(place) { @contests[place] = Contest.new(load(place)) }
     @contests[place].add(piece)
@@ -74,6 +103,20 @@ pub fn Schedule.finish(edit self, job: Job, outcome: Outcome) -> Fate {
   require @busy.has(job)
   proved require if outcome is :corrected(found) {
     @entrant(job) is some(entrant) and pieces.is_in_footprint(found, entrant.piece)
+  }
+
+  claim @contests.has(job.place)
+    and tiles.never_worse((old self).shown(job.place), @shown(job.place))
+  claim result.has_changed_tile() == (@shown(job.place) != (old self).shown(job.place))
+  claim (old self).entrant(job) is some(entrant)
+    and entrant.piece.source.scene == job.scene
+    and contests.is_only_changed_by(entrant.piece, (old self).shown(job.place), @shown(job.place))
+    and contests.is_due(entrant, outcome, result, @entrant(job))
+
+  // Every other piece and tile is left alone.
+  claim every other: Job { other == job or @entrant(other) == (old self).entrant(other) }
+  claim every place: Place {
+    place == job.place or @contests.get(place)?.tile == (old @contests).get(place)?.tile
   }
 
   @busy.swap_remove(job)
