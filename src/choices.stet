@@ -79,7 +79,7 @@ pub fn overtaken(contest: Contest) -> List<Text> {
   })
 }
 
-spec fn is_worth_starting(contest: Contest, scene: Str) -> Bool {
+pub spec fn is_worth_starting(contest: Contest, scene: Str) -> Bool {
   contest.entrants.get(scene) is some(entrant)
     and entrant.stage is :waiting
     and not contests.is_beaten(entrant.piece, contest.tile.cells)

@@ -32,9 +32,26 @@ pub type Schedule {
   settled: List<Settled> = [],
 }
   claim @busy.size <= @max_helpers
+  claim is_out_if_busy(@busy, @contests)
+
+  // A stored offer still holds, unless its tile is due for a review.
+  claim every place, offer in @offers {
+    @changed.has(place)
+      or (@contests.has(place) and choices.is_worth_starting(@contests[place], offer.scene))
+  }
 
   // Only a helper's answer changes a tile. Until then, a piece that may be needed is kept.
   claim every method except [finish] { loses_nothing((old self).contests, @contests) }
+
+// The busy jobs are exactly the pieces that aren't waiting.
+spec fn is_out_if_busy(busy: Set<Job>, held: Map<Place, Contest>) -> Bool {
+  every job: Job {
+    busy.has(job)
+      == (held.has(job.place)
+        and held[job.place].entrants.get(job.scene) is some(entrant)
+        and entrant.stage is not :waiting)
+  }
+}
 
 // Each tile is as it was, with all the pieces that it hasn't beaten. It's only let go if there are
 // none of those.
@@ -130,19 +147,30 @@ pub fn Schedule.finish(edit self, job: Job, outcome: Outcome) -> Fate {
 // Looks again at each tile that has had news.
 pub fn Schedule.review(edit self) -> Review {
   var canceled = List<Job>()
-  for place in replace(edit @changed, Set()) {
-    for scene in @contests[place].drop_beaten() { @count_off_piece(scene) }
-    for scene in choices.overtaken(@contests[place]) {
-      @contests[place].cancel(scene)
-      canceled.push(Job { scene, place })
-    }
+  for place in @changed.keys() {
+    invariant loses_nothing(old @contests, @contests)
+    invariant every held, _ in @contests { (old @contests).has(held) }
 
-    @update_offer(place)
-    if @contests[place].entrants.is_empty() { @contests.swap_remove(place) }
+    for scene in @review_tile(place) { canceled.push(Job { scene, place }) }
   }
 
   for settled in @settled { @scenes.swap_remove(settled.scene) }
   Review { canceled, settled: replace(edit @settled, []) }
+}
+
+// Returns the scenes whose pieces it canceled.
+fn Schedule.review_tile(edit self, place: Place) -> List<Text> {
+  claim every held, _ in @contests { (old @contests).has(held) }
+
+  edit contest = @contests[place]
+  beaten = contest.drop_beaten()
+  overtaken = choices.overtaken(contest)
+  for scene in overtaken { contest.cancel(scene) }
+  update_offer(edit @offers, place, contest)
+  if contest.entrants.is_empty() { @contests.swap_remove(place) }
+  @changed.swap_remove(place)
+  for scene in beaten { @count_off_piece(scene) }
+  overtaken
 }
 
 // Returns the most valuable job on any tile, if a helper is free to take it.
@@ -152,15 +180,28 @@ pub fn Schedule.start_next(edit self) -> Job? {
   claim if result is some(job) { (old @busy).size < @max_helpers and @busy.has(job) }
   claim every job in old @busy { @busy.has(job) }
 
+  // The job has no helper yet, and would improve its tile as that is now.
+  claim if result is some(job) {
+    not (old @busy).has(job)
+      and @entrant(job) is some(entrant)
+      and not contests.is_beaten(entrant.piece, @shown(job.place))
+  }
+
   if @busy.size >= @max_helpers { return none }
   job = try @best_job()
   @busy.add(job)
   @contests[job.place].start(job.scene)
-  @update_offer(job.place)
+  update_offer(edit @offers, job.place, @contests[job.place])
   job
 }
 
 fn Schedule.best_job(self) -> Job? {
+  claim if result is some(job) {
+    @offers.get(job.place)?.scene == job.scene
+  } else {
+    @offers.is_empty()
+  }
+
   var best: Place? = none, greatest: read Offer? = none
   for place, offer in @offers {
     if greatest is some(rival) and rival >= offer { continue }
@@ -171,10 +212,10 @@ fn Schedule.best_job(self) -> Job? {
   Job { scene: (try greatest).scene, place: try best }
 }
 
-fn Schedule.update_offer(edit self, place: Place) {
-  match choices.best_offer(@contests[place]) {
-    some(offer) => @offers[place] = offer
-    none => @offers.swap_remove(place)
+fn update_offer(edit offers: Map<Place, Offer>, place: Place, contest: Contest) {
+  match choices.best_offer(contest) {
+    some(offer) => offers[place] = offer
+    none => offers.swap_remove(place)
   }
 }
 
