@@ -33,9 +33,25 @@ spec fn is_no_worse(grades: [Grade], shown: [Cell]) -> Bool {
   grades.size == shown.size and every i in 0..shown.size { not shown[i].grade().beats(grades[i]) }
 }
 
+spec fn promises(piece: Piece, index: Int) -> Grade {
+  cells.grade_of(piece.rough.get(index) else none, piece.source.captured)
+}
+
 // What the tile would show if the chosen entrants all kept their promises.
 fn forecast(contest: Contest, is_chosen: fn(Entrant) -> Bool) -> List<Grade> {
   claim is_no_worse(result, contest.tile.cells)
+
+  // Each grade is the tile's own or a chosen entrant's, and no chosen entrant promises more.
+  claim every i in 0..result.size {
+    result[i] == contest.tile.cells[i].grade() or any _, entrant in contest.entrants {
+      is_chosen(entrant) and promises(entrant.piece, i) == result[i]
+    }
+  }
+
+  claim every _, entrant in contest.entrants {
+    not is_chosen(entrant)
+      or every i in 0..result.size { not promises(entrant.piece, i).beats(result[i]) }
+  }
 
   var grades = contest.tile.cells.map(cell => cell.grade())
   for _, entrant in contest.entrants {
@@ -49,11 +65,15 @@ fn forecast(contest: Contest, is_chosen: fn(Entrant) -> Bool) -> List<Grade> {
   grades
 }
 
-// Whether there's a cell where the piece improves on `shown`, and no rival promises more.
-fn leads(piece: Piece, shown: [Grade], best: [Grade]) -> Bool {
-  claim if result {
-    any i in 0..shown.size { i < piece.rough.size and piece.promise(i).improves(shown[i]) }
+// There's a cell where the piece improves on `shown`, and no rival promises more.
+spec fn is_leader(piece: Piece, shown: [Grade], best: [Grade]) -> Bool {
+  any i in 0..shown.size {
+    i < best.size and promises(piece, i) == best[i] and best[i].improves(shown[i])
   }
+}
+
+fn leads(piece: Piece, shown: [Grade], best: [Grade]) -> Bool {
+  claim result == is_leader(piece, shown, best)
 
   for i, grade in shown {
     if piece.promise(i) == best[i] and best[i].improves(grade) { return true }
@@ -85,16 +105,32 @@ pub spec fn is_worth_starting(contest: Contest, scene: Str) -> Bool {
     and not contests.is_beaten(entrant.piece, contest.tile.cells)
 }
 
+pub spec fn has_helper(contest: Contest) -> Bool {
+  any _, entrant in contest.entrants { entrant.stage is not :waiting }
+}
+
 // The waiting piece that would add most to what the running ones promise. A piece that leads in no
 // cell is a fallback, and isn't offered until a rival falls short.
 pub fn best_offer(contest: Contest) -> Offer? {
   // No helper is spent on a piece that the tile has already beaten.
   claim if result is some(offer) { is_worth_starting(contest, offer.scene) }
 
+  // If no helper is at work on the tile, something is offered as long as any piece could improve
+  // it.
+  claim result is not none or has_helper(contest) or every _, entrant in contest.entrants {
+    contests.is_beaten(entrant.piece, contest.tile.cells)
+  }
+
   expected = forecast(contest, entrant => entrant.stage is :running)
   best = forecast(contest, _ => true)
+  prove has_helper(contest)
+    or every i in 0..expected.size { expected[i] == contest.tile.cells[i].grade() }
   var chosen: Offer? = none
   for scene, entrant in contest.entrants {
+    invariant chosen is not none or every name, seen in contest.entrants {
+      _rest.has(name) or seen.stage is not :waiting or not is_leader(seen.piece, expected, best)
+    }
+
     if entrant.stage is not :waiting or not leads(entrant.piece, expected, best) { continue }
     var total = 0
     for i, grade in expected { total += worth(entrant.piece.promise(i), grade) }

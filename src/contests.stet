@@ -26,7 +26,9 @@ pub type Contest {
   pub readonly cancels_since_answer: Size = 0,
 }
   claim every scene, entrant in @entrants {
-    entrant.piece.source.scene == scene and entrant.failures < 3
+    entrant.piece.source.scene == scene
+      and entrant.piece.rough.size == @tile.cells.size
+      and entrant.failures < 3
   }
 
   // Only a helper's answer changes the tile. Until then, a piece that may be needed is kept.
@@ -92,7 +94,7 @@ pub fn would_improve(piece: Piece, shown: [Cell]) -> Bool {
 pub fn Contest.new(take tile: Tile) -> Contest { Contest { tile } }
 
 pub fn Contest.add(edit self, take piece: Piece) {
-  require not @entrants.has(piece.source.scene)
+  require not @entrants.has(piece.source.scene), piece.rough.size == @tile.cells.size
 
   claim @entrants.get((old piece).source.scene)
     == Entrant { piece: old piece, stage: :waiting, failures: 0 }
@@ -103,6 +105,21 @@ pub fn Contest.add(edit self, take piece: Piece) {
 
 // Drops the waiting pieces that the tile has beaten, and returns their scenes.
 pub fn Contest.drop_beaten(edit self) -> List<Text> {
+  claim every scene: Text {
+    result.has(scene)
+      == ((old @entrants).get(scene) is some(entrant)
+        and entrant.stage is :waiting
+        and is_beaten(entrant.piece, @tile.cells))
+  }
+
+  claim every scene: Text {
+    if result.has(scene) {
+      not @entrants.has(scene)
+    } else {
+      @entrants.get(scene) == (old @entrants).get(scene)
+    }
+  }
+
   beaten = @entrants.filter_map((scene, entrant) => {
     is_done = entrant.stage is :waiting and not would_improve(entrant.piece, @tile.cells)
     if is_done { some(copy scene) } else { none }

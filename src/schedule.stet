@@ -40,6 +40,11 @@ pub type Schedule {
       or (@contests.has(place) and choices.is_worth_starting(@contests[place], offer.scene))
   }
 
+  // No tile is forgotten. Each is due for a review, has an offer, or waits for a helper to exit.
+  claim every place, contest in @contests {
+    @changed.has(place) or @offers.has(place) or choices.has_helper(contest)
+  }
+
   // Only a helper's answer changes a tile. Until then, a piece that may be needed is kept.
   claim every method except [finish] { loses_nothing((old self).contests, @contests) }
 
@@ -164,13 +169,35 @@ fn Schedule.review_tile(edit self, place: Place) -> List<Text> {
 
   edit contest = @contests[place]
   beaten = contest.drop_beaten()
-  overtaken = choices.overtaken(contest)
-  for scene in overtaken { contest.cancel(scene) }
+  overtaken = cancel_overtaken(edit contest)
   update_offer(edit @offers, place, contest)
   if contest.entrants.is_empty() { @contests.swap_remove(place) }
   @changed.swap_remove(place)
   for scene in beaten { @count_off_piece(scene) }
   overtaken
+}
+
+fn cancel_overtaken(edit contest: Contest) -> List<Text> {
+  claim only_cancels(old contest, contest)
+
+  overtaken = choices.overtaken(contest)
+  for scene in overtaken {
+    invariant only_cancels(old contest, contest)
+
+    contest.cancel(scene)
+  }
+
+  overtaken
+}
+
+spec fn only_cancels(was: Contest, now: Contest) -> Bool {
+  now.tile == was.tile and every scene: Text {
+    match was.entrants.get(scene) {
+      none => not now.entrants.has(scene)
+      some(entrant) => contests.is_kept(entrant, now.entrants.get(scene))
+        and (now.entrants[scene].stage is :waiting) == (entrant.stage is :waiting)
+    }
+  }
 }
 
 // Returns the most valuable job on any tile, if a helper is free to take it.
@@ -187,7 +214,16 @@ pub fn Schedule.start_next(edit self) -> Job? {
       and not contests.is_beaten(entrant.piece, @shown(job.place))
   }
 
+  // The work never stalls. While any piece is left, some helper is out.
+  claim @contests.is_empty() or not @busy.is_empty()
+
   if @busy.size >= @max_helpers { return none }
+  prove every place, contest in @contests {
+    every scene, entrant in contest.entrants {
+      entrant.stage is :waiting or @busy.has(Job { scene, place })
+    }
+  }
+
   job = try @best_job()
   @busy.add(job)
   @contests[job.place].start(job.scene)
