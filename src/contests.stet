@@ -120,6 +120,8 @@ pub fn Contest.drop_beaten(edit self) -> List<Text> {
     }
   }
 
+  claim every i, scene in result { not result[i + 1..].has(scene) }
+
   beaten = @entrants.filter_map((scene, entrant) => {
     is_done = entrant.stage is :waiting and not would_improve(entrant.piece, @tile.cells)
     if is_done { some(copy scene) } else { none }

@@ -45,8 +45,20 @@ pub type Schedule {
     @changed.has(place) or @offers.has(place) or choices.has_helper(contest)
   }
 
+  // A scene is only counted as settled once none of its pieces is held.
+  claim every scene: Text { pieces_held(@contests, scene) <= pieces_left(@scenes, scene) }
+  claim every settled in @settled { @scenes.get(settled.scene)?.pieces_left == 0 }
+
   // Only a helper's answer changes a tile. Until then, a piece that may be needed is kept.
   claim every method except [finish] { loses_nothing((old self).contests, @contests) }
+
+spec fn pieces_held(held: Map<Place, Contest>, scene: Str) -> Int {
+  held.values().count(contest => contest.entrants.has(scene))
+}
+
+spec fn pieces_left(scenes: Map<Text, Progress>, scene: Str) -> Int {
+  scenes.get(scene)?.pieces_left else 0
+}
 
 // The busy jobs are exactly the pieces that aren't waiting.
 spec fn is_out_if_busy(busy: Set<Job>, held: Map<Place, Contest>) -> Bool {
@@ -99,11 +111,24 @@ pub fn Schedule.add<E>(
   take cut: List<Piece>,
   load: fn(Place) -> Tile fails E,
 ) {
-  require not @scenes.has(scene)
+  require not @scenes.has(scene), cut.all(piece => piece.source.scene == scene)
+
+  // Every piece is taken in.
+  claim if succeeds {
+    every piece in old cut { @entrant(Job { scene, place: piece.place })?.piece == piece }
+  }
 
   @scenes[scene] = Progress { pieces_left: cut.size }
   if cut.is_empty() { @settled.push(Settled { scene, has_failed: false }) }
-  for piece in take cut {
+  for at, piece in take cut {
+    invariant every name: Text {
+      pieces_held(@contests, name) <= if name == scene { at } else { pieces_left(@scenes, name) }
+    }
+
+    invariant every added in (old cut)[..at] {
+      @entrant(Job { scene, place: added.place })?.piece == added
+    }
+
     invariant every held, contest in old @contests {
       @contests.has(held)
         and @contests[held].tile == contest.tile
@@ -151,6 +176,11 @@ pub fn Schedule.finish(edit self, job: Job, outcome: Outcome) -> Fate {
 
 // Looks again at each tile that has had news.
 pub fn Schedule.review(edit self) -> Review {
+  // A scene's file leaves working/ when it's reported here, so none of its pieces may be left.
+  claim every settled in result.settled {
+    every _, contest in @contests { not contest.entrants.has(settled.scene) }
+  }
+
   var canceled = List<Job>()
   for place in @changed.keys() {
     invariant loses_nothing(old @contests, @contests)
@@ -173,7 +203,15 @@ fn Schedule.review_tile(edit self, place: Place) -> List<Text> {
   update_offer(edit @offers, place, contest)
   if contest.entrants.is_empty() { @contests.swap_remove(place) }
   @changed.swap_remove(place)
-  for scene in beaten { @count_off_piece(scene) }
+  for at, scene in beaten {
+    invariant every name: Text {
+      pieces_held(@contests, name) + (if beaten[at..].has(name) { 1 } else { 0 })
+        <= pieces_left(@scenes, name)
+    }
+
+    @count_off_piece(scene)
+  }
+
   overtaken
 }
 
@@ -256,6 +294,8 @@ fn update_offer(edit offers: Map<Place, Offer>, place: Place, contest: Contest) 
 }
 
 fn Schedule.count_off_piece(edit self, scene: Str) {
+  proved require pieces_held(@contests, scene) < pieces_left(@scenes, scene)
+
   edit progress = @scenes[scene]
   progress.pieces_left -= 1
   if progress.pieces_left == 0 {
