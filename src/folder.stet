@@ -123,5 +123,10 @@ pub fn Folder.load_tile(self, place: Place) -> Tile {
 }
 
 pub fn Folder.publish(self, place: Place, tile: Tile) {
+  // It's replaced in one step, and is on the disk when this returns.
+  claim never uses files except [io.save]
+  claim before io.save(_, _, durable) { durable }
+  claim if succeeds { io.save returned _ }
+
   io.save(@tile_file(place), tile_files.encode(tile, @tile_size))
 }

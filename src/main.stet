@@ -1,5 +1,6 @@
 // mosaic FOLDER --helper PROGRAM [--helpers N] [--timeout DURATION] [--tile-size N] [--once]
 import cli
+import exec
 import io
 import sockets
 import ./folder { Folder }
@@ -7,6 +8,20 @@ import ./helpers { Helpers }
 import ./schedule { HelperCount }
 import ./tiles { TileSize }
 import ./worker
+
+// Files are only changed by these, and by the helpers. Only the worker publishes or starts a
+// helper.
+claim never uses files except [
+  files.read,
+  Folder.open,
+  Folder.move,
+  Folder.add_receipt,
+  Folder.publish,
+  exec.start,
+]
+
+claim never uses Folder.publish except [worker.run]
+claim never uses exec.start except [worker.run]
 
 // Keeps the tiles in FOLDER/tiles fresh from the scenes that arrive in FOLDER/inbox.
 data Options {

@@ -6,10 +6,11 @@ import ./contests { Outcome }
 import ./folder { Folder, Tray }
 import ./helpers { Ending, Helpers }
 import ./intake { Intake }
-import ./pieces { Piece }
+import ./pieces { Piece, Place }
 import ./protocol
 import ./scenes
-import ./schedule { HelperCount, Job, Schedule }
+import ./tiles
+import ./schedule { HelperCount, Job, Schedule, Settled }
 
 // The inbox is listed and not watched, so that it can be on a network disk.
 const inbox_interval = 500ms
@@ -27,6 +28,16 @@ pub type Until = canceled | idle
 // However it ends, it stops the helpers first. Their scenes stay in working/ for the next run.
 // Returns how many scenes failed or were rejected.
 pub fn run(take home: Folder, take pool: Helpers, max_helpers: HelperCount, until: Until) -> Size {
+  // The claims on these methods only count if there's no way around them.
+  claim never uses Schedule.finish except [Worker.finish]
+  claim never uses Folder.publish except [Worker.finish]
+  claim never uses Folder.add_receipt except [Worker.finish]
+  claim never uses Schedule.add except [Worker.enter]
+  claim never uses Helpers.start except [Worker.dispatch]
+
+  // A review drops fallbacks for good, so there's none after a tile has failed to be published.
+  claim before Schedule.review(_) { Worker.finish never failed }
+
   plan = Schedule.new(max_helpers)
   var worker = Worker { home, intake: Intake.new(), helpers: pool, schedule: plan }
   worker.work(until) catch e {
@@ -98,6 +109,14 @@ fn Worker.take_arrivals(edit self) -> Bool {
 }
 
 fn Worker.enter(edit self, name: Str, take cut: List<Piece>) {
+  // A tile that the schedule takes up is the one that was published for its place.
+  claim every place: Place {
+    @schedule.shown(place) == (old @schedule).shown(place)
+      or any Folder.load_tile(_, loaded) returned tile {
+        loaded == place and tile.cells == @schedule.shown(place)
+      }
+  }
+
   @schedule.add(name, cut, place => @home.load_tile(place))
 }
 
@@ -109,6 +128,19 @@ fn Worker.reject(edit self, name: Str, from: Tray, reason: Str) {
 }
 
 fn Worker.dispatch(edit self) {
+  // Each helper is started for a job of its own that the schedule has handed out.
+  claim before Helpers.start(_, job, _, _) {
+    last Schedule.start_next returned next
+      and next == job
+      and Helpers.start.calls.size < Schedule.start_next.calls.size
+  }
+
+  // A scene only leaves working/ once it's settled.
+  claim before Folder.move(_, scene, _, to) {
+    last Schedule.review returned found
+      and found.settled.has(Settled { scene, has_failed: to is :failed })
+  }
+
   review = @schedule.review()
   for job in review.canceled {
     @helpers.stop(job)
@@ -128,6 +160,24 @@ fn Worker.dispatch(edit self) {
 }
 
 fn Worker.finish(edit self, job: Job, ending: Ending) {
+  // What's published is never worse than the tile that it replaces, and no change goes unpublished.
+  claim before Folder.publish(_, place, tile) {
+    place == job.place and tiles.never_worse((old @schedule).shown(place), tile.cells)
+  }
+
+  claim if succeeds and @schedule.shown(job.place) != (old @schedule).shown(job.place) {
+    last Folder.publish(_, _, tile) returned _ and tile.cells == @schedule.shown(job.place)
+  }
+
+  // A restart skips a piece that has a receipt, so that has to come after the tile.
+  claim before Folder.add_receipt(_, scene, place) {
+    scene == job.scene
+      and place == job.place
+      and last Schedule.finish returned fate
+      and fate is :merged(replaced)
+      and (replaced == 0 or Folder.publish returned _)
+  }
+
   outcome = @outcome_of(job, ending)
   match @schedule.finish(job, outcome) {
     :merged(replaced) => {
