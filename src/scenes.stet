@@ -1,6 +1,6 @@
 // Reads a scene's file, and cuts the scene into pieces.
 import json { Json }
-import ./cells { Mask, Source }
+import ./cells { Mask, Sky, Source }
 import ./masks
 import ./pieces { Piece, Place, Window }
 import ./tiles { TileSize }
@@ -32,8 +32,31 @@ pub fn parse(contents: [u8]) -> Scene {
 // A scene with a wrong date in the future would hold its cells against every real one.
 pub fn Scene.is_from_future(self, now: Moment) -> Bool { @captured > now + clock_leeway }
 
+// The mark that the scene has for a cell of the grid. It's "-" beyond the scene's edges.
+spec fn Scene.mark_at(self, x: Int, y: Int) -> u8 {
+  if 0 <= y - @y < @mask.size and 0 <= x - @x < @mask[y - @y].size {
+    @mask[y - @y][x - @x]
+  } else {
+    '-'
+  }
+}
+
+// Wherever the mask of a tile shows something, the scene has that mark at that spot of the grid.
+spec fn Scene.is_shown_by(self, rough: [Sky?], left: Int, top: Int, size: TileSize) -> Bool {
+  rough.size == size * size and every i in 0..rough.size {
+    rough[i] is none or @mark_at(left + i % size, top + i / size) == masks.mark_of(rough[i])
+  }
+}
+
 // Returns a piece for each tile that the footprint touches.
 pub fn Scene.cut(self, name: Str, size: TileSize) -> List<Piece> {
+  // Each piece names this scene, and its mask is the scene's own on that tile.
+  claim every piece in result {
+    piece.source.scene == name
+      and piece.source.captured == @captured
+      and @is_shown_by(piece.rough, piece.place.column * size, piece.place.row * size, size)
+  }
+
   source = Frozen.of(Source { scene: name, captured: @captured })
   var found = List<Piece>()
   for (y, height) in spans(@y, @mask.size, size) {
@@ -51,6 +74,9 @@ pub fn Scene.cut(self, name: Str, size: TileSize) -> List<Piece> {
 
 // Splits a run of cells at the tiles' edges, and returns each part's start and length.
 fn spans(start: Int, length: Size, size: TileSize) -> List<(Int, Size)> {
+  require start >= 0
+  claim every (first, count) in result { first >= 0 and first % size + count <= size }
+
   end = start + length
   var parts = List<(Int, Size)>(), from = start
   while from < end {
@@ -63,6 +89,10 @@ fn spans(start: Int, length: Size, size: TileSize) -> List<(Int, Size)> {
 }
 
 fn Scene.mask_of_tile(self, window: Window, size: TileSize) -> Mask {
+  proved require window.x >= 0 and window.x % size + window.width <= size
+  proved require window.y >= 0 and window.y % size + window.height <= size
+  claim @is_shown_by(result, window.x / size * size, window.y / size * size, size)
+
   var rough: Mask = List.filled(size * size, none)
   for y in window.y..window.y + window.height {
     row = @mask[y - @y]

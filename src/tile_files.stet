@@ -26,7 +26,7 @@ fn Entry.describes(self, sky: Sky, source: Source) -> Bool {
 }
 
 fn TileFile.of(tile: Tile, size: TileSize) -> TileFile {
-  claim result.cells.size == tile.cells.size
+  claim result.size == size and result.cells.size == tile.cells.size
   claim every i in 0..tile.cells.size { names(result.sources, result.cells[i], tile.cells[i]) }
 
   var sources = List<Entry>(), positions = List<Size?>()
@@ -47,6 +47,7 @@ fn TileFile.of(tile: Tile, size: TileSize) -> TileFile {
 }
 
 fn TileFile.tile(self) -> Tile {
+  claim fails == any position in @cells { position is some(at) and at >= @sources.size }
   claim if succeeds {
     result.cells.size == @cells.size
       and every i in 0..@cells.size { names(@sources, @cells[i], result.cells[i]) }
@@ -69,8 +70,21 @@ fn TileFile.tile(self) -> Tile {
 
 pub fn encode(tile: Tile, size: TileSize) -> Text { json.encode(TileFile.of(tile, size)) + "\n" }
 
+// A restart gets back exactly the tile that was published.
+pub proof fn reads_back(tile: Tile, size: TileSize) {
+  require tile.cells.size == size * size
+  claim decode(encode(tile, size), size).cells == tile.cells
+
+  spec file = TileFile.of(tile, size)
+  prove file.size == size
+  prove file.tile().cells == tile.cells
+  prove json.decode_strict<TileFile>(json.encode(file)) == file
+}
+
 pub fn decode(contents: [u8], size: TileSize) -> Tile {
-  file = json.decode_strict<TileFile>(contents) catch e { fail Damaged { reason: "{e}" } }
+  // The reader would skip the newline, but `reads_back` can only be proved of the bare JSON.
+  bare = contents.strip_suffix("\n") else contents
+  file = json.decode_strict<TileFile>(bare) catch e { fail Damaged { reason: "{e}" } }
   if file.size != size or file.cells.size != size * size {
     fail Damaged { reason: "it isn't {size} by {size} cells" }
   }
