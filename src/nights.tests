@@ -1,5 +1,7 @@
-// Plays random nights against the schedule, with masks that lie and helpers that finish in any
-// order or fail. The checks are written from the spec, and use none of the program's comparisons.
+// Plays random nights against the schedule, with masks that lie, helpers that finish in any order
+// or fail, and restarts. The checks are written from the spec, and use none of the program's
+// comparisons.
+import random
 import ./cells { Cell, Mask, Sky }
 import ./contests { Outcome }
 import ./masks
@@ -15,8 +17,11 @@ type Helpers = Int where 1 <= it <= 3
 // A scene covers two tiles of four cells each.
 data Scene { day: Day, rough: [Sky?; 8], truth: [Sky?; 8] }
 
-// The number picks one of the running helpers.
-type Step = arrive(Scene) | answer(u8) | crash(u8)
+// The number picks one of the running helpers. A power cut may lose the receipts.
+type Step = arrive(Scene) | answer(u8) | crash(u8) | restart(keeps_receipts: Bool)
+
+// The worker may take several steps before it next reviews the schedule.
+data Turn { step: Step, is_dispatch_put_off: Bool }
 
 type Night {
   schedule: Schedule,
@@ -25,6 +30,8 @@ type Night {
   published: List<Cell> = List.filled(8, Cell.empty),
   running: List<Job> = [],
   canceled: Set<Job> = Set(),
+  receipts: Set<Job> = Set(),
+  failures: Map<Job, Int> = Map(),      // Since the last restart.
   has_failed: Map<Text, Bool> = Map(),  // Has each scene that's settled.
 }
 
@@ -37,12 +44,30 @@ fn is_clear_since(cell: Cell, day: Day) -> Bool {
 fn Night.arrive(edit self, scene: Scene) {
   name = "scene {@scenes.size}"
   @scenes[name] = scene
+  @enter(name)
+}
+
+fn Night.enter(edit self, name: Str) {
+  scene = @scenes[name]
   cut = List.filled_by(2, column => Piece {
     ..samples.piece(name, scene.day, "", column),
     rough: copy scene.rough[column * 4..][..4],
   })
 
-  @schedule.add(name, cut, place => Tile.of(copy @published[place.column * 4..][..4]))
+  left = cut.filter(piece => not @receipts.has(Job { scene: name, place: piece.place }))
+  @schedule.add(name, left, place => Tile.of(copy @published[place.column * 4..][..4]))
+}
+
+// Only the published tiles, the scenes that aren't settled and their receipts outlive the worker.
+fn Night.restart(edit self, keeps_receipts: Bool) {
+  @schedule = Schedule.new(@helpers)
+  @running.clear()
+  @canceled.clear()
+  @failures.clear()
+  if not keeps_receipts { @receipts.clear() }
+  for name in @scenes.keys() {
+    if not @has_failed.has(name) { @enter(name) }
+  }
 }
 
 // The helper prints the truth, even outside the footprint, and the worker's own reader reads it.
@@ -57,13 +82,21 @@ fn Night.answer(self, job: Job) -> Mask {
 fn Night.end(edit self, pick: Int, answers: Bool) {
   if @running.is_empty() { return }
   job = @running.remove(pick % @running.size)
-  first = job.place.column * 4
   was_canceled = @canceled.swap_remove(job)
   var outcome: Outcome = if was_canceled { :stopped } else { :failed }
   if answers { outcome = :corrected(@answer(job)) }
 
-  _ = @schedule.finish(job, outcome)
+  if outcome is :failed { @failures.increment(job) }
+  fate = @schedule.finish(job, outcome)
+  expect (fate is :given_up) == (@failures.get(job) == 3)
+  if fate is :merged(replaced) {
+    if replaced > 0 { @publish(job) }
+    @receipts.add(job)
+  }
+}
 
+fn Night.publish(edit self, job: Job) {
+  first = job.place.column * 4
   for i, cell in @schedule.tile(job.place).cells {
     if @published[first + i] is :filled(:clear, earlier) {
       expect cell is :filled(:clear, later) and later.captured >= earlier.captured
@@ -93,6 +126,8 @@ fn Night.dispatch(edit self) {
   for job in review.canceled { expect @running.has(job) and @canceled.add(job) }
   for settled in review.settled {
     expect not @has_failed.has(settled.scene) and @running.all(job => job.scene != settled.scene)
+    expect settled.has_failed
+      == @failures.any((job, count) => job.scene == settled.scene and count == 3)
     @has_failed[settled.scene] = settled.has_failed
   }
 
@@ -105,21 +140,20 @@ fn Night.dispatch(edit self) {
   expect @running.all(job => @canceled.has(job) or @looks_useful(job))
 }
 
-test "every night ends with the freshest clear view of each cell" (
-  helpers: Helpers,
-  steps: List<Step>,
-) {
+fn play(helpers: Helpers, turns: [Turn]) {
   var night = Night { schedule: Schedule.new(helpers), helpers }
-  for step in steps {
-    match step {
+  for turn in turns {
+    match turn.step {
       :arrive(scene) => night.arrive(scene)
       :answer(pick) => night.end(pick, answers: true)
       :crash(pick) => night.end(pick, answers: false)
+      :restart(keeps_receipts) => night.restart(keeps_receipts)
     }
 
-    night.dispatch()
+    if not turn.is_dispatch_put_off { night.dispatch() }
   }
 
+  night.dispatch()
   while night.running.first() is some(job) {
     night.end(0, answers: not night.canceled.has(job))
     night.dispatch()
@@ -135,4 +169,44 @@ test "every night ends with the freshest clear view of each cell" (
       }
     }
   }
+}
+
+test "every night ends with the freshest clear view of each cell" (
+  helpers: Helpers,
+  turns: List<Turn>,
+) {
+  play(helpers, turns)
+}
+
+// Short nights seldom get as far as a third failure, or a restart with many fallbacks waiting.
+test "so does a long night, in which most rough masks are nearly right" (
+  helpers: Helpers,
+  seed: u32,
+) {
+  var rng = random.new(seed), turns = List<Turn>()
+  skies: [Sky?] = [:clear, :clear, :clear, :cloudy, none]
+  for _ in 0..60 {
+    step: Step = match rng.below(20) {
+      0..=4 => {
+        var scene = Scene { day: rng.below(5), rough: [none; 8], truth: [none; 8] }
+        for at in 0..8 {
+          scene.rough[at] = skies[rng.below(skies.size)]
+          scene.truth[at] = if rng.below(5) == 0 {
+            skies[rng.below(skies.size)]
+          } else {
+            scene.rough[at]
+          }
+        }
+
+        :arrive(scene)
+      }
+      5..=10 => :answer(u8(rng.below(6)))
+      11..=18 => :crash(u8(rng.below(6)))
+      else => :restart(rng.below(2) == 0)
+    }
+
+    turns.push(Turn { step, is_dispatch_put_off: rng.below(4) == 0 })
+  }
+
+  play(helpers, turns)
 }
