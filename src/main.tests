@@ -238,6 +238,16 @@ test "a restart keeps the fallback, and doesn't repeat a piece that turned out c
   })
 }
 
+// A helper may have been killed on every try. The operator then sends its scene again.
+fn resend_failed(names: [Str]) {
+  for name in names {
+    if read_file("m/failed/{name}.json") is some(contents) {
+      remove_file("m/failed/{name}.json")
+      write_file("m/inbox/{name}.json", contents)
+    }
+  }
+}
+
 test "whatever fails, no scene is lost and the next run ends with the same tiles" {
   set_time_limit(120s)
   with_machine(() => {
@@ -246,18 +256,60 @@ test "whatever fails, no scene is lost and the next run ends with the same tiles
     _ = simulate(() => run_command("{command} --once"))
     expect tile("0_0") is "----" | "bBBB" | "AAAA" | "ABBB"
 
-    // A helper may have been killed on every try. The operator then sends its scene again.
-    for name in ["a", "b"] {
-      if read_file("m/failed/{name}.json") is some(contents) {
-        remove_file("m/failed/{name}.json")
-        write_file("m/inbox/{name}.json", contents)
-      }
+    // A tile may only be missing while the scene that fills it isn't done.
+    if trays_of("b").contains("done") {
+      expect tile("0_0") is "bBBB" | "ABBB" and tile("1_0") == "B-B-"
     }
 
+    if trays_of("a").contains("done") { expect tile("0_0") is "AAAA" | "ABBB" }
+    resend_failed(["a", "b"])
     _ = drain()
     power_loss()
     expect tile("0_0") == "ABBB" and tile("1_0") == "B-B-"
     expect trays_of("a") == "done" and trays_of("b") == "done"
+  })
+}
+
+// The newer scene z turns out cloudy over some of m's clear cells. The older scene a is clear over
+// all of them, and is corrected for the one cell that m and z both leave cloudy.
+test "whatever fails, a clear cell from an earlier run is never lost or made worse" {
+  set_time_limit(120s)
+  with_machine(() => {
+    send("m", scene(5, ".... ...#", seconds: 1))
+    _ = drain()
+    send("a", scene(1, ".... ....", seconds: 1))
+    send("z", scene(9, ".... ....", truth: "#..# ...#", seconds: 1))
+    _ = simulate(() => run_command("{command} --once"))
+    expect_no_worse_than_m()
+
+    // The power may also fail before the next run has synced what this one left.
+    if each(false, true) { power_loss() }
+    expect_no_worse_than_m()
+
+    resend_failed(["a", "z"])
+    _ = drain()
+    power_loss()
+    expect tile("0_0") == "MZZZ" and tile("1_0") == "ZMZA"
+    expect ["m", "a", "z"].all(name => trays_of(name) == "done")
+  })
+}
+
+fn expect_no_worse_than_m() {
+  expect tile("0_0") is "MMMM" | "MZZZ"
+  expect tile("1_0") is "MMMm" | "ZMZz" | "MMMA" | "ZMZA"
+}
+
+test "a tile that can't be published stops the worker before it drops a fallback" {
+  with_machine(() => {
+    send("m", scene(5, ".. .#"))
+    _ = drain()
+    send("a", scene(1, ".. .."))
+    send("z", scene(9, ".. .."))
+    _ = drain_while(5s, "", exit_code: 1, () => set_disk_fault(each(:full, :error)))
+    set_disk_fault(:ok)
+    expect tile() == "MMMm" and trays_of("a") == "working" and trays_of("z") == "working"
+    _ = drain()
+    expect tile() == "ZZZZ"
   })
 }
 
