@@ -1,8 +1,10 @@
 // These tests run the real main on a simulated machine, with a fake helper as its child processes.
+import exec
 import json { Json }
 import tasks
 import server/scenarios {
-  power_loss, read_file, remove_file, run_command, set_disk_fault, start_command, wait, write_file,
+  becomes_true, power_loss, read_file, remove_file, run_command, set_disk_fault, start_command,
+  wait, write_file,
 }
 import ./samples { picture }
 import ./tile_files
@@ -142,6 +144,43 @@ test "a better scene that arrives cancels a running piece, which cloud then revi
       `"a": done`,
     ]
     expect tile() == "BBAB"
+  })
+}
+
+fn ignore_sigterm(name: Str) {
+  script = exec.Script { ignores_signals: true, steps: [:read_to_end, :sleep(1h)] }
+  Exec.register("correct", script, ["./m/working/{name}.json"])
+}
+
+test "a canceled helper that ignores SIGTERM keeps its place until it's killed, 3 seconds later" {
+  with_machine(() => {
+    ignore_sigterm("a")
+    send("a", scene(1, ".. .."))
+    _ = drain_while(5s, "--helpers 1", () => {
+      send("b", scene(2, ".. .."))
+      for _ in 0..100 {
+        if not Exec.signals.has(:term) { wait(10ms) }
+      }
+
+      expect Exec.signals.has(:term)
+      wait(2.8s)
+      expect Exec.calls.size == 1
+      wait(0.4s)
+      expect Exec.calls.size == 2
+    })
+
+    expect tile() == "BBBB" and trays_of("a") == "done"
+  })
+}
+
+test "a helper that ignores its time limit is killed, and gives way to its fallback" {
+  with_machine(() => {
+    ignore_sigterm("b")
+    send("a", scene(1, ".. .."))
+    send("b", scene(2, ".. .."))
+    began = Clock.monotonic()
+    expect drain("--timeout 30s", exit_code: 3).count("it took too long") == 3
+    expect Clock.monotonic() - began < 2m and tile() == "AAAA"
   })
 }
 
