@@ -38,3 +38,24 @@ test "only visible JSON files are scenes" {
   io.make_folders("m/inbox/d.json")
   expect home.scenes(:inbox).map(found => found.0) == ["a"]
 }
+
+test "a tile that can't be read isn't taken for an empty one" {
+  home = Folder.open("m", 2)
+  home.publish(corner, Tile.empty(2))
+  Fs.denied.push("m/tiles/0_3.json")
+  expect home.load_tile(corner) fails io.Error { reason: :denied, .. }
+}
+
+test "a damaged grid.json isn't replaced" {
+  _ = Folder.open("m", 2)
+  io.save("m/grid.json", "")
+  expect Folder.open("m", 3) fails Unusable.damaged("grid.json", _)
+}
+
+test "a move makes a tray again if it was cleared away, and says if the scene has gone" {
+  home = Folder.open("m", 2)
+  io.save("m/working/a.json", "")
+  io.remove_tree("m/done")
+  expect home.move("a", :working, :done) and io.exists("m/done/a.json")
+  expect not home.move("a", :working, :done)
+}

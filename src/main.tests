@@ -203,6 +203,52 @@ test "a file that's still being written is waited for" {
   })
 }
 
+test "a file that doesn't parse is only rejected once it has stayed the same for 10 seconds" {
+  with_machine(() => {
+    write_file("m/inbox/a.json", "")
+    process = start_command("{command} --once")
+    for size in 1..=4 {
+      write_file("m/inbox/a.json", `{"captured":`[..size])
+      wait(9.5s)
+      expect trays_of("a") == "inbox"
+    }
+
+    expect process.wait_for_exit(2s) == 3 and trays_of("a") == "rejected"
+  })
+}
+
+test "a scene that was damaged in working/ is rejected at the next start" {
+  with_machine(() => {
+    write_file("m/working/a.json", "torn")
+    _ = drain(exit_code: 3)
+    expect trays_of("a") == "rejected"
+  })
+}
+
+test "a name in failed/ is taken, even for an exact copy" {
+  with_machine(() => {
+    write_file("m/failed/a.json", json.encode(scene(1, ".. ..")))
+    send("a", scene(1, ".. .."))
+    _ = drain(exit_code: 3)
+    expect trays_of("a") == "failed rejected" and tile() == "----"
+  })
+}
+
+test "a name that's free again gets no receipt from the scene that had it" {
+  with_machine(() => {
+    send("a", scene(1, "## ##"))
+    _ = drain()
+    remove_file("m/done/a.json")
+    send("a", scene(2, ".. .."))
+    process = start_command(command)
+    wait(5s)
+    process.signal(:kill)
+    expect process.wait_for_exit(5s) == 137 and tile() == "aaaa"
+    _ = drain()
+    expect tile() == "AAAA"
+  })
+}
+
 test "a second scene of the same name is rejected, even while the first is being corrected" {
   with_machine(() => {
     send("a", scene(1, ".. ##"))
@@ -359,6 +405,15 @@ test "a damaged tile stops the worker, and is left as it is" {
     ran = run_command(command)
     expect ran.exit_code == 1 and ran.stderr.contains("is damaged")
     expect read_file("m/tiles/0_0.json") == "torn" and trays_of("a") == "working"
+  })
+}
+
+test "a worker that can't go on gives its helpers their SIGTERM" {
+  with_machine(() => {
+    write_file("m/tiles/1_0.json", "torn")
+    send("a", scene(1, ".. .."))
+    _ = drain_while(5s, "", exit_code: 1, () => send("b", Scene { ..scene(1, ".. .."), x: 2 }))
+    expect Exec.signals.has(:term) and trays_of("a") == "working"
   })
 }
 
