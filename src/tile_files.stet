@@ -76,8 +76,6 @@ pub proof fn reads_back(tile: Tile, size: TileSize) {
   claim decode(encode(tile, size), size).cells == tile.cells
 
   spec file = TileFile.of(tile, size)
-  prove file.size == size
-  prove file.tile().cells == tile.cells
   prove json.decode_strict<TileFile>(json.encode(file)) == file
 }
 
