@@ -113,6 +113,10 @@ fn Folder.tile_file(self, place: Place) -> Path { "{@top}/tiles/{place.name()}.j
 
 // A damaged tile is an error. If it were taken as empty, its clear cells would be replaced.
 pub fn Folder.load_tile(self, place: Place) -> Tile {
+  claim if succeeds {
+    io.read returned _ or io.read failed io.Error { reason: :missing, .. }
+  }
+
   contents = io.read(@tile_file(place)) catch io.Error { reason: :missing, .. } {
     return Tile.empty(@tile_size)
   }
@@ -125,7 +129,10 @@ pub fn Folder.load_tile(self, place: Place) -> Tile {
 pub fn Folder.publish(self, place: Place, tile: Tile) {
   // It's replaced in one step, and is on the disk when this returns.
   claim never uses files except [io.save]
-  claim before io.save(_, _, durable) { durable }
+  claim before io.save(_, saved, durable) {
+    durable and saved == tile_files.encode(tile, @tile_size)
+  }
+
   claim if succeeds { io.save returned _ }
 
   io.save(@tile_file(place), tile_files.encode(tile, @tile_size))

@@ -50,7 +50,7 @@ spec fn Scene.is_shown_by(self, rough: [Sky?], left: Int, top: Int, size: TileSi
 
 // Returns a piece for each tile that the footprint touches.
 pub fn Scene.cut(self, name: Str, size: TileSize) -> List<Piece> {
-  // Each piece names this scene, and its mask is the scene's own on that tile.
+  // Each piece names this scene, and shows nothing that the scene doesn't have at that spot.
   claim every piece in result {
     piece.source.scene == name
       and piece.source.captured == @captured

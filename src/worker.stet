@@ -9,8 +9,8 @@ import ./intake { Intake }
 import ./pieces { Piece, Place }
 import ./protocol
 import ./scenes
-import ./tiles
 import ./schedule { HelperCount, Job, Schedule, Settled }
+import ./tiles
 
 // The inbox is listed and not watched, so that it can be on a network disk.
 const inbox_interval = 500ms
@@ -135,7 +135,7 @@ fn Worker.dispatch(edit self) {
       and Helpers.start.calls.size < Schedule.start_next.calls.size
   }
 
-  // A scene only leaves working/ once it's settled.
+  // A scene is only moved to done/ or failed/ here once it's settled.
   claim before Folder.move(_, scene, _, to) {
     last Schedule.review returned found
       and found.settled.has(Settled { scene, has_failed: to is :failed })
