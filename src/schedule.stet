@@ -160,6 +160,14 @@ pub fn Schedule.finish(edit self, job: Job, outcome: Outcome) -> Fate {
     and contests.is_only_changed_by(entrant.piece, (old self).shown(job.place), @shown(job.place))
     and contests.is_due(entrant, outcome, result, @entrant(job))
 
+  // Only an answer changes the tile, and it's merged in just as it was given.
+  claim outcome is :corrected(_) or @shown(job.place) == (old self).shown(job.place)
+  claim if outcome is :corrected(found) and (old self).entrant(job) is some(entrant) {
+    every i, cell in (old self).shown(job.place) {
+      @shown(job.place)[i] == cell.merged(found[i], entrant.piece.source)
+    }
+  }
+
   // Every other piece and tile is left alone.
   claim every other: Job { other == job or @entrant(other) == (old self).entrant(other) }
   claim every place: Place {
