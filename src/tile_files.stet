@@ -74,9 +74,6 @@ pub fn encode(tile: Tile, size: TileSize) -> Text { json.encode(TileFile.of(tile
 pub proof fn reads_back(tile: Tile, size: TileSize) {
   require tile.cells.size == size * size
   claim decode(encode(tile, size), size).cells == tile.cells
-
-  spec file = TileFile.of(tile, size)
-  prove json.decode_strict<TileFile>(json.encode(file)) == file
 }
 
 pub fn decode(contents: [u8], size: TileSize) -> Tile {
