@@ -173,6 +173,27 @@ test "a canceled helper that ignores SIGTERM keeps its place until it's killed, 
   })
 }
 
+test "a fallback is kept however often it's canceled, even if its helper prints as it stops" {
+  with_machine(() => {
+    steps: List<exec.ScriptStep> = [:read_to_end, :sleep(7s), :stdout("cleaning up\n"), :sleep(1h)]
+    script = exec.Script { ignores_signals: true, steps }
+    for _ in 0..3 {
+      Exec.register_once("correct", script, ["./m/working/a.json"])
+    }
+
+    send("a", scene(1, ".. .."))
+    process = start_command("{command} --once")
+    for rival in 0..3 {
+      expect becomes_true(1m, () => Exec.calls.size == rival * 2 + 1)
+      wait(5s)
+      send("b{rival}", scene(2 + rival, ".. ..", truth: "## ##"))
+      wait(1s)
+    }
+
+    expect process.wait_for_exit(1m) == 0 and tile() == "AAAA" and trays_of("a") == "done"
+  })
+}
+
 test "a helper that ignores its time limit is killed, and gives way to its fallback" {
   with_machine(() => {
     ignore_sigterm("b")
