@@ -44,18 +44,19 @@ pub spec fn is_kept(was: Entrant, now: Entrant?) -> Bool {
 }
 
 // What the end of a helper does to its own piece. The piece waits again after a cancel, which costs
-// it no try, and after its first and second failures. The 3 is the README's, and is written out so
-// that a slip in `max_tries` can't change the claim too.
+// it no try however the helper then ends, and after its first and second failures. The 3 is the
+// README's, and is written out so that a slip in `max_tries` can't change the claim too.
 pub spec fn is_due(was: Entrant, outcome: Outcome, fate: Fate, now: Entrant?) -> Bool {
   match outcome {
     :corrected(_) => fate is :merged(_) and now is none
-    :stopped => fate is :kept and is_kept(was, now) and now?.stage == :waiting
-    :failed if was.failures + 1 < 3 => fate is :kept
+    _ if outcome is :stopped or was.stage is :stopping =>
+      fate is :kept and is_kept(was, now) and now?.stage == :waiting
+    _ if was.failures + 1 < 3 => fate is :kept
       and now is some(entrant)
       and entrant.piece == was.piece
       and entrant.failures == was.failures + 1
       and entrant.stage is :waiting
-    :failed => fate is :given_up and now is none
+    else => fate is :given_up and now is none
   }
 }
 

@@ -78,15 +78,16 @@ fn Night.answer(self, job: Job) -> Mask {
     else panic("it's a mask of the window")
 }
 
-// A canceled helper that's asked to answer does so, as if it had finished just in time.
+// A canceled helper that's asked to answer does so, as if it had finished just in time. Otherwise
+// it stops, or if `pick` is odd, fails as it does so.
 fn Night.end(edit self, pick: Int, answers: Bool) {
   if @running.is_empty() { return }
   job = @running.remove(pick % @running.size)
   was_canceled = @canceled.swap_remove(job)
-  var outcome: Outcome = if was_canceled { :stopped } else { :failed }
+  var outcome: Outcome = if was_canceled and pick % 2 == 0 { :stopped } else { :failed }
   if answers { outcome = :corrected(@answer(job)) }
 
-  if outcome is :failed { @failures.increment(job) }
+  if outcome is :failed and not was_canceled { @failures.increment(job) }
   fate = @schedule.finish(job, outcome)
   expect (fate is :given_up) == (@failures.get(job) == 3)
   if fate is :merged(replaced) {
