@@ -26,7 +26,8 @@
 - A piece waits as a fallback while better ones, running or waiting, promise all its cells.
 - After three cancels on a tile with no answer in between, its helpers are left to finish, so that
   a stream of better scenes can't keep it stale.
-- A canceled helper counts toward `--helpers` until it has exited.
+- A canceled helper counts toward `--helpers` until it has exited. Whatever it prints, and however
+  it exits, that costs its piece no try.
 - The helper's mask overrules the rough one, either way. A piece whose rough mask promises nothing
   is never looked at.
 - A helper fails if it exits with an error, times out, leaves a process running or prints anything

@@ -174,10 +174,12 @@ pub fn Contest.finish(edit self, scene: Str, outcome: Outcome) -> Fate {
   claim is_due((old @entrants)[scene], outcome, result, @entrants.get(scene))
 
   edit entrant = @entrants[scene]
+  was_canceled = entrant.stage is :stopping
   entrant.stage = :waiting
   fate: Fate = match outcome {
     :corrected(found) => :merged(@tile.merge(entrant.piece.source, found))
     :stopped => :kept
+    :failed if was_canceled => :kept
     :failed => {
       entrant.failures += 1
       if entrant.failures < max_tries { :kept } else { :given_up }
