@@ -304,6 +304,26 @@ test "a scene with no pieces counts as done, if a power cut left it under both i
   })
 }
 
+fn has_day(file: Str, day: Int) -> Bool {
+  read_file("m/{file}.json") is some(text) and text.contains("2027-01-{day.zero_pad(2)}T")
+}
+
+test "a scene that replaces another as that is being taken in is the one that's corrected" {
+  with_machine(() => {
+    process = start_command(command)
+    wait(5s)
+    set_disk_fault(:slow(1s))
+    send("a", scene(1, ".. .."))
+    wait(0.75s)
+    expect trays_of("a") == "inbox"
+    send("a", scene(2, ".. .."))
+    wait(1m)
+    expect trays_of("a") == "done" and has_day("done/a", 2) and has_day("tiles/0_0", 2)
+    process.signal(:term)
+    expect process.wait_for_exit(5s) == 143
+  })
+}
+
 test "a helper that can't be run stops the worker, and fails no scene" {
   with_machine(() => {
     Exec.only_scripts = true
