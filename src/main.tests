@@ -1,6 +1,7 @@
 // These tests run the real main on a simulated machine, with a fake helper as its child processes.
 import exec
 import json { Json }
+import sim
 import tasks
 import server/scenarios {
   becomes_true, power_loss, read_file, remove_file, run_command, set_disk_fault, start_command,
@@ -321,6 +322,47 @@ test "a scene that replaces another as that is being taken in is the one that's 
     expect trays_of("a") == "done" and has_day("done/a", 2) and has_day("tiles/0_0", 2)
     process.signal(:term)
     expect process.wait_for_exit(5s) == 143
+  })
+}
+
+// A run of one small scene has fewer file operations than this.
+const last_operation = 200
+
+test "whenever a file in the inbox is replaced, the tiles show the scene that's in done/" {
+  set_time_limit(120s)
+  with_machine(() => {
+    first = each("new", "a copy", "dated ahead")
+    older = scene(1, ".. ..", seconds: 0)
+    send(
+      "a",
+      if first == "dated ahead" {
+        Scene { ..older, captured: "2207-01-01T00:00:00Z" }
+      } else {
+        older
+      },
+    )
+    if first == "a copy" {
+      _ = drain()
+      send("a", older)
+    }
+
+    operation = each(1..=last_operation)
+    (_, replaced) = sim.pause_at_file_operation(
+      operation,
+      1m,
+      () => run_command("{command} --once"),
+      _ => { send("a", Scene { ..scene(2, ".. ..", seconds: 0), x: 2 }) },
+    )
+
+    if operation == last_operation { expect replaced is none }
+    if replaced is none { return }
+    _ = run_command("{command} --once")
+    if has_day("done/a", 1) {
+      expect tile("0_0") == "AAAA" and tile("1_0") == "----" and has_day("rejected/a", 2)
+    } else {
+      expect first != "a copy" and has_day("done/a", 2)
+      expect tile("0_0") == "----" and tile("1_0") == "AAAA"
+    }
   })
 }
 
