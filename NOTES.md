@@ -37,6 +37,8 @@
 - A scene is rejected if it's dated over an hour ahead, since it would hold its cells for good.
 - A scene whose name is in done/ or failed/ is rejected, but an exact copy of one in done/ counts as
   done. Those folders may be cleared out, and their names are then no longer checked.
+- A file is judged once it's in working/, and again at each start. So one that's replaced as it's
+  being taken in counts as its replacement, and a clock that's far behind rejects unfinished scenes.
 - A file whose name is in working/ waits in the inbox until that scene has moved on.
 - The inbox is read twice a second. Only regular files that end in .json count. One that doesn't
   parse is rejected once it has stayed the same for 10 seconds.

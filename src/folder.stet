@@ -67,13 +67,7 @@ pub fn Folder.scenes(self, tray: Tray) -> List<(Text, io.Stat)> {
   })
 }
 
-pub fn Folder.has_accepted(self, scene: Str) -> Bool {
-  for tray in [Tray.working, :done, :failed] {
-    if io.exists(@scene_file(tray, scene)) { return true }
-  }
-
-  false
-}
+pub fn Folder.has(self, tray: Tray, scene: Str) -> Bool { io.exists(@scene_file(tray, scene)) }
 
 pub fn Folder.has_done(self, scene: Str, contents: [u8]) -> Bool {
   earlier = io.read(@scene_file(:done, scene)) catch io.Error { reason: :missing, .. } {

@@ -1,12 +1,12 @@
-// Decides what to do with a file in the inbox.
+// Decides when to take a file from the inbox, and then what to do with it.
 import io
 import ./folder { Folder }
 import ./scenes { Scene }
 
-pub type Verdict = accept(Scene) | repeat | reject(Text) | not_yet
+pub type Verdict = accept(Scene) | repeat | reject(Text)
 
-// A file that doesn't parse may still be being written. It's rejected once it has stayed the same
-// for this long.
+// A file that doesn't parse may still be being written. It's left in the inbox until it has stayed
+// the same for this long.
 const settling_time = 10s
 
 type Suspect { stat: io.Stat, since: MonotonicTime }
@@ -15,27 +15,42 @@ pub type Intake { suspects: Map<Text, Suspect> = Map() }
 
 pub fn Intake.new() -> Intake { Intake {} }
 
-pub fn Intake.examine(edit self, home: Folder, name: Str, stat: io.Stat) -> Verdict {
+// Whether the sender seems to have finished writing a file in the inbox.
+pub fn Intake.is_complete(edit self, home: Folder, name: Str, stat: io.Stat) -> Bool {
   earlier = @suspects.swap_remove(name)
   contents = io.read(home.scene_file(:inbox, name)) catch e {
-    if e.reason is :missing | :changed { return :not_yet }
-    if e.reason is :denied { return :reject("it can't be read") }
+    if e.reason is :missing | :changed { return false }
+    if e.reason is :denied { return true }
     fail e
   }
 
-  scene = scenes.parse(contents) catch e {
+  _ = scenes.parse(contents) catch _ {
     now = Clock.monotonic()
     since = if earlier is some(suspect) and suspect.stat == stat { suspect.since } else { now }
-    if now - since >= settling_time { return :reject(e.reason) }
+    if now - since >= settling_time { return true }
     @suspects[name] = Suspect { stat, since }
-    return :not_yet
+    return false
   }
+
+  true
+}
+
+// A file is only judged once it's in working/, since a sender may replace it until then.
+pub fn judge(home: Folder, name: Str) -> Verdict {
+  contents = io.read(home.scene_file(:working, name)) catch e {
+    if e.reason is :missing | :changed | :denied { return :reject("it can't be read") }
+    fail e
+  }
+
+  scene = scenes.parse(contents) catch e { return :reject(e.reason) }
 
   // A sender may send a scene twice, and a power failure during a move may leave both its names.
   if home.has_done(name, contents) { return :repeat }
 
   // Tiles name their sources, so a name mustn't stand for two scenes.
-  if home.has_accepted(name) { return :reject("an earlier scene has this name") }
+  if home.has(:done, name) or home.has(:failed, name) { return :reject(name_is_taken) }
   if scene.is_from_future(Clock.now()) { return :reject("its capture time is in the future") }
   :accept(scene)
 }
+
+pub const name_is_taken = "an earlier scene has this name"

@@ -74,6 +74,10 @@ fn trays_of(name: Str) -> Text {
     .join(" ")
 }
 
+fn has_day(file: Str, day: Int) -> Bool {
+  read_file("m/{file}.json") is some(text) and text.contains("2027-01-{day.zero_pad(2)}T")
+}
+
 test "unexpected cloud revives a runner-up, on that tile alone" {
   with_machine(() => {
     send("a", scene(1, ".... ...."))
@@ -247,6 +251,19 @@ test "a scene that was damaged in working/ is rejected at the next start" {
   })
 }
 
+test "a file that someone puts in working/ is kept for the next start, and takes its name" {
+  with_machine(() => {
+    send("b", scene(1, ".. .."))
+    _ = drain_while(5s, "", exit_code: 3, () => {
+      write_file("m/working/a.json", json.encode(scene(2, ".. ..")))
+      send("a", scene(3, ".. .."))
+    })
+
+    _ = drain()
+    expect tile() == "AAAA" and has_day("done/a", 2) and has_day("rejected/a", 3)
+  })
+}
+
 test "a name in failed/ is taken, even for an exact copy" {
   with_machine(() => {
     write_file("m/failed/a.json", json.encode(scene(1, ".. ..")))
@@ -303,10 +320,6 @@ test "a scene with no pieces counts as done, if a power cut left it under both i
     write_file("m/working/a.json", json.encode(scene(1, "-- --")))
     expect drain().lines() == [`"a": done`, `"a": already done`] and trays_of("a") == "done"
   })
-}
-
-fn has_day(file: Str, day: Int) -> Bool {
-  read_file("m/{file}.json") is some(text) and text.contains("2027-01-{day.zero_pad(2)}T")
 }
 
 test "a scene that replaces another as that is being taken in is the one that's corrected" {

@@ -1,5 +1,4 @@
 // The event loop. It takes in scenes, keeps the helpers busy, and publishes what they find.
-import io
 import system
 import tasks
 import ./contests { Outcome }
@@ -8,7 +7,6 @@ import ./helpers { Ending, Helpers }
 import ./intake { Intake }
 import ./pieces { Piece, Place }
 import ./protocol
-import ./scenes
 import ./schedule { HelperCount, Job, Schedule, Settled }
 import ./tiles
 
@@ -52,7 +50,7 @@ pub fn run(take home: Folder, take pool: Helpers, max_helpers: HelperCount, unti
 }
 
 fn Worker.work(edit self, until: Until) {
-  @resume()
+  for (name, _) in @home.scenes(:working) { @take_up(name) }
   var next_listing = Clock.monotonic()
   while not tasks.is_canceled() {
     var is_inbox_empty = false
@@ -68,44 +66,38 @@ fn Worker.work(edit self, until: Until) {
   }
 }
 
-// Takes up the scenes that an earlier run left unfinished.
-fn Worker.resume(edit self) {
-  for (name, _) in @home.scenes(:working) {
-    scene = scenes.parse(io.read(@home.scene_file(:working, name))) catch scenes.Invalid(e) {
-      @reject(name, :working, e.reason)
-      continue
-    }
-
-    var cut = List<Piece>()
-    for piece in scene.cut(name, @home.tile_size) {
-      if not @home.has_receipt(name, piece.place) { cut.push(piece) }
-    }
-
-    @enter(name, cut)
-  }
-}
-
 // Returns false if it left a scene in the inbox for later.
 fn Worker.take_arrivals(edit self) -> Bool {
   var took_all = true
   for (name, stat) in @home.scenes(:inbox) {
     // A second file of the same name has to wait until the first is settled.
-    if @schedule.has(name) {
+    if @schedule.has(name) or not @intake.is_complete(@home, name, stat) {
       took_all = false
-      continue
-    }
-
-    match @intake.examine(@home, name, stat) {
-      :accept(scene) => if @home.move(name, :inbox, :working) {
-        @enter(name, scene.cut(name, @home.tile_size))
-      }
-      :repeat => if @home.move(name, :inbox, :done) { Log.line("{name}: already done") }
-      :reject(reason) => @reject(name, :inbox, reason)
-      :not_yet => took_all = false
+    } else if @home.has(:working, name) {
+      // Someone else has put one there, which the next start will take up.
+      @reject(name, :inbox, intake.name_is_taken)
+    } else if @home.move(name, :inbox, :working) {
+      @take_up(name)
     }
   }
 
   took_all
+}
+
+// Deals with a file in working/, which has just arrived or was left by an earlier run.
+fn Worker.take_up(edit self, name: Str) {
+  match intake.judge(@home, name) {
+    :accept(scene) => {
+      var cut = List<Piece>()
+      for piece in scene.cut(name, @home.tile_size) {
+        if not @home.has_receipt(name, piece.place) { cut.push(piece) }
+      }
+
+      @enter(name, cut)
+    }
+    :repeat => if @home.move(name, :working, :done) { Log.line("{name}: already done") }
+    :reject(reason) => @reject(name, :working, reason)
+  }
 }
 
 fn Worker.enter(edit self, name: Str, take cut: List<Piece>) {
