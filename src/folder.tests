@@ -1,4 +1,5 @@
 import clock { FakeRandom }
+import file_details
 import system { Disks, FakeDisk }
 import ./samples { mask, picture, source }
 
@@ -58,4 +59,11 @@ test "a move makes a tray again if it was cleared away, and says if the scene ha
   io.remove_tree("m/done")
   expect home.move("a", :working, :done) and io.exists("m/done/a.json")
   expect not home.move("a", :working, :done)
+}
+
+test "a scene leaves its tray, even if the next one has a hard link to it" {
+  home = Folder.open("m", 2)
+  io.save("m/working/a.json", "")
+  file_details.make_hard_link("m/working/a.json", "m/rejected/a.json")
+  expect home.move("a", :working, :rejected) and not io.exists("m/working/a.json")
 }

@@ -296,6 +296,18 @@ test "a second scene of the same name is rejected, even while the first is being
   })
 }
 
+test "a rejected scene is kept when another of its name is rejected" {
+  with_machine(() => {
+    for day in 1..=4 {
+      send("a", scene(day, ".. .."))
+      _ = drain(exit_code: if day == 1 { 0 } else { 3 })
+    }
+
+    expect has_day("done/a", 1) and has_day("rejected/a", 2)
+    expect has_day("rejected/2/a", 3) and has_day("rejected/3/a", 4)
+  })
+}
+
 test "a scene that's sent twice is only corrected once" {
   with_machine(() => {
     send("a", scene(1, ".. ..", truth: "## .."))

@@ -50,6 +50,12 @@ expect_text m/tiles/0_0.json '"sources":[{"scene":"old",'
 expect_text m/tiles/0_0.json '"cells":[0,1,1,1]'
 test -f m/failed/chatty.json
 
+# A scene that's sent again as a hard link leaves the inbox, like any other copy.
+ln m/done/old.json m/inbox/old.json
+"$PROGRAM" m --helper ./helper --once 2> log
+expect_text log '"old": already done'
+test -z "$(ls m/inbox)$(ls m/working)"
+
 # A helper that's overtaken is stopped, along with the processes that it started.
 "$PROGRAM" m --helper ./helper 2> log &
 worker=$!
