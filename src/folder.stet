@@ -79,8 +79,10 @@ pub fn Folder.has_done(self, scene: Str, contents: [u8]) -> Bool {
 
 // Returns false if someone has taken the file away. They may have cleared out the target too.
 pub fn Folder.move(self, scene: Str, from: Tray, to: Tray) -> Bool {
-  // Receipts only hold for one stay in working/.
-  if io.exists(@receipts(scene)) { io.remove_tree(@receipts(scene)) }
+  // It never replaces or removes a scene's file.
+  claim never uses files except [files.read, io.make_folders, io.rename_new, Folder.drop_receipts]
+
+  @drop_receipts(scene)
   if not io.exists("{@top}/{to.name}") { io.make_folders("{@top}/{to.name}") }
   io.rename(@scene_file(from, scene), @scene_file(to, scene)) catch e {
     if e.reason is :missing { return false }
@@ -97,6 +99,11 @@ fn Folder.receipts(self, scene: Str) -> Path { "{@top}/receipts/{scene}" }
 pub fn Folder.add_receipt(self, scene: Str, place: Place) {
   io.make_folders(@receipts(scene), durable: false)
   io.save("{@receipts(scene)}/{place.name()}", [], durable: false)
+}
+
+// Receipts only hold for one stay in working/.
+fn Folder.drop_receipts(self, scene: Str) {
+  if io.exists(@receipts(scene)) { io.remove_tree(@receipts(scene)) }
 }
 
 pub fn Folder.has_receipt(self, scene: Str, place: Place) -> Bool {

@@ -67,3 +67,38 @@ test "a scene leaves its tray, even if the next one has a hard link to it" {
   file_details.make_hard_link("m/working/a.json", "m/rejected/a.json")
   expect home.move("a", :working, :rejected) and not io.exists("m/working/a.json")
 }
+
+// The longest name makes a file's name as long as it can be.
+type Name = short | numbered | longest
+
+// A file is put in one tray, and moved to another. It may be a hard link to the one that's there.
+data Move { name: Name, to: Tray, is_link: Bool }
+
+test "every move takes the file out of its tray, and loses no other" (moves: List<Move>) {
+  home = Folder.open("m", 2)
+  var sent = List<Text>()
+  for i, move in moves {
+    name = match move.name {
+      :short => copy "a"
+      :numbered => copy "a.2"
+      :longest => "a".repeat(250)
+    }
+
+    to: Tray = if move.to is :inbox { :rejected } else { move.to }
+    if move.is_link and home.has(to, name) {
+      file_details.make_hard_link(home.scene_file(to, name), home.scene_file(:inbox, name))
+    } else {
+      io.save(home.scene_file(:inbox, name), "{i}")
+    }
+
+    sent.push(io.read_text(home.scene_file(:inbox, name)))
+    expect home.move(name, :inbox, to) and home.scenes(:inbox).is_empty()
+  }
+
+  var kept = List<Text>()
+  for tray in Tray.all {
+    for (name, _) in home.scenes(tray) { kept.push(io.read_text(home.scene_file(tray, name))) }
+  }
+
+  expect kept.sorted() == sent.sorted()
+}

@@ -304,7 +304,7 @@ test "a rejected scene is kept when another of its name is rejected" {
     }
 
     expect has_day("done/a", 1) and has_day("rejected/a", 2)
-    expect has_day("rejected/2/a", 3) and has_day("rejected/3/a", 4)
+    expect has_day("rejected/a.2", 3) and has_day("rejected/a.3", 4)
   })
 }
 
