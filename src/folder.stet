@@ -2,6 +2,7 @@
 // renames, so it's in one of them whenever the worker stops.
 import io
 import json { Json }
+import tasks
 import ./pieces { Place }
 import ./tile_files
 import ./tiles { Tile, TileSize }
@@ -82,15 +83,34 @@ pub fn Folder.move(self, scene: Str, from: Tray, to: Tray) -> Bool {
   // It never replaces or removes a scene's file.
   claim never uses files except [files.read, io.make_folders, io.rename_new, Folder.drop_receipts]
 
+  // `rename_new` would go ahead, and a batch of moves would outlast the time to stop the helpers.
+  if tasks.is_canceled() { fail io.error(@scene_file(from, scene), :canceled) }
   @drop_receipts(scene)
   if not io.exists("{@top}/{to.name}") { io.make_folders("{@top}/{to.name}") }
-  io.rename(@scene_file(from, scene), @scene_file(to, scene)) catch e {
+  io.rename_new(@scene_file(from, scene), @scene_file(to, @free_name(to, scene))) catch e {
     if e.reason is :missing { return false }
     fail e
   }
 
   true
 }
+
+// A file's name can have 255 bytes, so this leaves room for a number and ".json".
+const max_stem_bytes = 230
+
+// The scene's own name, or if the tray has that, NAME.2, NAME.3 and so on.
+fn Folder.free_name(self, tray: Tray, scene: Str) -> Text {
+  var name = copy scene, number = 1
+  while @has(tray, name) {
+    number += 1
+    name = "{scene.first_bytes(max_stem_bytes)}.{number}"
+  }
+
+  name
+}
+
+// Removes a file from working/, which has to be a copy of one in done/.
+pub fn Folder.remove_copy(self, scene: Str) { io.remove(@scene_file(:working, scene)) }
 
 // A receipt is an empty file which says that a piece has been corrected and its tile published.
 // Without it, a restart would believe the rough mask again. Losing one only repeats some work.

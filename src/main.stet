@@ -9,17 +9,19 @@ import ./schedule { HelperCount }
 import ./tiles { TileSize }
 import ./worker
 
-// Files are only changed by these, and by the helpers. Only the worker publishes or starts a
-// helper.
+// Files are only changed by these, and by the helpers. Only the worker removes a scene, publishes
+// or starts a helper.
 claim never uses files except [
   files.read,
   Folder.open,
   Folder.move,
+  Folder.remove_copy,
   Folder.add_receipt,
   Folder.publish,
   exec.start,
 ]
 
+claim never uses Folder.remove_copy except [worker.run]
 claim never uses Folder.publish except [worker.run]
 claim never uses exec.start except [worker.run]
 

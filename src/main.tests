@@ -418,6 +418,20 @@ test "the worker waits for scenes until it's stopped, and keeps a second worker 
   })
 }
 
+test "SIGTERM stops the worker partway through moving a batch of scenes" {
+  with_machine(() => {
+    process = start_command(command)
+    send("a", scene(1, ".. ..", seconds: 1000))
+    wait(5s)
+    set_disk_fault(:slow(100ms))
+    for i in 0..50 { send("empty{i}", scene(1, "-- --")) }
+    tray = each("working", "done")
+    expect becomes_true(1m, () => trays_of("empty0") == tray)
+    process.signal(:term)
+    expect process.wait_for_exit(2s) == 143 and Exec.signals.has(:term)
+  })
+}
+
 test "a restart keeps the fallback, and doesn't repeat a piece that turned out cloudy" {
   with_machine(() => {
     send("a", scene(1, ".. .."))

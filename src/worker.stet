@@ -31,6 +31,7 @@ pub fn run(take home: Folder, take pool: Helpers, max_helpers: HelperCount, unti
   claim never uses Folder.publish except [Worker.finish]
   claim never uses Folder.add_receipt except [Worker.finish]
   claim never uses Schedule.add except [Worker.enter]
+  claim never uses Folder.remove_copy except [Worker.take_up]
   claim never uses Helpers.start except [Worker.dispatch]
 
   // A review drops fallbacks for good, so there's none after a tile has failed to be published.
@@ -86,6 +87,11 @@ fn Worker.take_arrivals(edit self) -> Bool {
 
 // Deals with a file in working/, which has just arrived or was left by an earlier run.
 fn Worker.take_up(edit self, name: Str) {
+  // A scene's file is only removed once it has been found to be a copy of one in done/.
+  claim before Folder.remove_copy(_, removed) {
+    removed == name and last Folder.has_done(_, compared, _) returned true and compared == name
+  }
+
   match intake.judge(@home, name) {
     :accept(scene) => {
       var cut = List<Piece>()
@@ -95,7 +101,10 @@ fn Worker.take_up(edit self, name: Str) {
 
       @enter(name, cut)
     }
-    :repeat => if @home.move(name, :working, :done) { Log.line("{name}: already done") }
+    :repeat => {
+      @home.remove_copy(name)
+      Log.line("{name}: already done")
+    }
     :reject(reason) => @reject(name, :working, reason)
   }
 }
