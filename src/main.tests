@@ -210,6 +210,20 @@ test "a helper that ignores its time limit is killed, and gives way to its fallb
   })
 }
 
+test "a helper's time limit holds while a batch of scenes is taken in" {
+  with_machine(() => {
+    send("a", scene(1, ".. ..", seconds: 1000))
+    process = start_command("{command} --timeout 5s")
+    wait(1s)
+    set_disk_fault(:slow(100ms))
+    for i in 0..50 { send("empty{i}", scene(1, "-- --")) }
+    wait(5s)
+    expect Exec.signals.has(:term) and trays_of("empty9") == "inbox"
+    process.signal(:kill)
+    expect process.wait_for_exit(5s) == 137
+  })
+}
+
 test "a bad scene is rejected, and holds up no other" {
   with_machine(() => {
     send("a", scene(1, ".. .."))
