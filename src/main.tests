@@ -224,6 +224,34 @@ test "a helper's time limit holds while a batch of scenes is taken in" {
   })
 }
 
+// For some seconds each, the worker takes in scenes, rejects some, files others as done, and
+// publishes tiles. The time limit runs out at each second of that in turn.
+test "whatever the worker is busy with, a helper is stopped and killed within a second of its time" {
+  set_time_limit(120s)
+  with_machine(() => {
+    limit = each(3..=30)
+    ignore_sigterm("a")
+    send("a", scene(1, ".. .."))
+    process = start_command("{command} --helpers 30 --timeout {limit}s")
+    expect becomes_true(1s, () => Exec.calls.size == 1)
+    set_disk_fault(:slow(100ms))
+    for i in 0..12 { send("empty{i}", scene(1, "-- --")) }
+    for i in 0..8 {
+      send("future{i}", Scene { ..scene(1, "."), captured: "2207-01-01T00:00:00Z" })
+    }
+
+    send("wide", Scene { ..scene(1, ".".repeat(50), seconds: 0), x: 2 })
+
+    wait(1s * limit + 1s)
+    expect Exec.signals.has(:term)
+    expect becomes_true(4s, () => Exec.signals.has(:kill))
+    expect becomes_true(1m, () => trays_of("wide") == "done")
+    expect tile("25_0") == "WIDEWIDE--"
+    process.signal(:kill)
+    expect process.wait_for_exit(5s) == 137
+  })
+}
+
 test "a bad scene is rejected, and holds up no other" {
   with_machine(() => {
     send("a", scene(1, ".. .."))
