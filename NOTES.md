@@ -32,6 +32,8 @@
   is never looked at.
 - A helper fails if it exits with an error, times out, leaves a process running or prints anything
   but the mask. It's tried again at once, and a restart resets the count of tries.
+- Time limits and the SIGKILL are checked between one file and the next. They can be late by the
+  time that it takes to handle one file, or to rank a new batch.
 - A helper that can't be started, a damaged tile or a disk error stops the worker. Its scenes stay
   in working/.
 - A scene is rejected if it's dated over an hour ahead, since it would hold its cells for good.

@@ -29,6 +29,7 @@ pub type Helpers {
   time_limit: Duration,
   processes: children.Children<Job>,
   outputs: Map<Job, Output> = Map(),
+  exits: Deque<(Job, exec.RunResult)> = Deque(),
 }
 
 pub fn Helpers.new(take program: cli.Setting, time_limit: Duration) -> Helpers {
@@ -65,22 +66,26 @@ pub fn Helpers.stop(edit self, job: Job) { @processes.stop(job) }
 pub fn Helpers.stop_all(edit self) { @processes.stop_all() }
 
 // Waits until a helper has news, but for no longer than `time`.
-pub fn Helpers.wait(edit self, time: Duration) { tasks.limit_waits(time, () => @processes.wait()) }
-
-// Returns a helper that has exited, if there is one.
-pub fn Helpers.next_ending(edit self) -> (Job, Ending)? {
+pub fn Helpers.wait(edit self, time: Duration) {
+  tasks.limit_waits(if @exits.is_empty() { time } else { 0s }, () => @processes.wait())
   while @processes.next() is some(event) {
     match event {
       :output(job, bytes) => @collect(job, bytes)
-      :exited(job, run) => {
-        output = @outputs.swap_remove(job) else panic("each helper has an output")
-        return (job, ending_of(run, output))
-      }
+      :exited(job, run) => @exits.push_back((job, run))
       :error(_, _) | :writable(_) => {}
     }
   }
+}
 
-  none
+// Only a wait serves the helpers' pipes and enforces their time limits. So call this between the
+// steps of any long task.
+pub fn Helpers.tend(edit self) { @wait(0s) }
+
+// Returns a helper that has been seen to exit, if there is one.
+pub fn Helpers.next_ending(edit self) -> (Job, Ending)? {
+  (job, run) = try @exits.pop_front()
+  output = @outputs.swap_remove(job) else panic("each helper has an output")
+  (job, ending_of(run, output))
 }
 
 fn Helpers.collect(edit self, job: Job, bytes: [u8]) {

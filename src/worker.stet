@@ -63,7 +63,10 @@ fn Worker.work(edit self, until: Until) {
     @dispatch()
     if until is :idle and is_inbox_empty and @schedule.is_idle() { return }
     @helpers.wait(next_listing - Clock.monotonic())
-    while @helpers.next_ending() is some((job, ending)) { @finish(job, ending) }
+    while @helpers.next_ending() is some((job, ending)) {
+      @finish(job, ending)
+      @helpers.tend()
+    }
   }
 }
 
@@ -71,6 +74,8 @@ fn Worker.work(edit self, until: Until) {
 fn Worker.take_arrivals(edit self) -> Bool {
   var took_all = true
   for (name, stat) in @home.scenes(:inbox) {
+    @helpers.tend()
+
     // A second file of the same name has to wait until the first is settled.
     if @schedule.has(name) or not @intake.is_complete(@home, name, stat) {
       took_all = false
@@ -151,12 +156,14 @@ fn Worker.dispatch(edit self) {
   while @schedule.start_next() is some(job) {
     @helpers.start(job, @schedule.piece(job), @home.scene_file(:working, job.scene))
     log(job, "started")
+    @helpers.tend()
   }
 
   for settled in review.settled {
     if settled.has_failed { @scenes_set_aside += 1 }
     tray: Tray = if settled.has_failed { :failed } else { :done }
     if @home.move(settled.scene, :working, tray) { Log.line("{settled.scene}: {tray.name}") }
+    @helpers.tend()
   }
 }
 
