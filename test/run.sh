@@ -56,6 +56,14 @@ ln m/done/old.json m/inbox/old.json
 expect_text log '"old": already done'
 test -z "$(ls m/inbox)$(ls m/working)"
 
+# A file that's too large to hold in memory is rejected. This one takes no room on the disk.
+python3 -c 'open("m/inbox/huge.json", "w").truncate(1 << 40)'
+code=0
+"$PROGRAM" m --helper ./helper --once 2> log || code=$?
+test $code = 3
+expect_text log '"huge": rejected: it has over 1 GiB'
+rm m/rejected/huge.json
+
 # A helper that's overtaken is stopped, along with the processes that it started.
 "$PROGRAM" m --helper ./helper 2> log &
 worker=$!
