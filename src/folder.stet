@@ -70,8 +70,15 @@ pub fn Folder.scenes(self, tray: Tray) -> List<(Text, io.Stat)> {
 
 pub fn Folder.has(self, tray: Tray, scene: Str) -> Bool { io.exists(@scene_file(tray, scene)) }
 
+// A mask of this size would take some 20 GB of memory once it was cut.
+const max_scene_bytes = 1 << 30
+
+pub fn Folder.read_scene(self, tray: Tray, scene: Str) -> List<u8> {
+  io.read(@scene_file(tray, scene), max_scene_bytes)
+}
+
 pub fn Folder.has_done(self, scene: Str, contents: [u8]) -> Bool {
-  earlier = io.read(@scene_file(:done, scene)) catch io.Error { reason: :missing, .. } {
+  earlier = @read_scene(:done, scene) catch io.Error { reason: :missing | :too_large, .. } {
     return false
   }
 

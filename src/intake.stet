@@ -15,12 +15,12 @@ pub type Intake { suspects: Map<Text, Suspect> = Map() }
 
 pub fn Intake.new() -> Intake { Intake {} }
 
-// Whether the sender seems to have finished writing a file in the inbox.
-pub fn Intake.is_complete(edit self, home: Folder, name: Str, stat: io.Stat) -> Bool {
+// Whether to take a file from the inbox now, or wait for its sender to finish writing it.
+pub fn Intake.is_ready(edit self, home: Folder, name: Str, stat: io.Stat) -> Bool {
   earlier = @suspects.swap_remove(name)
-  contents = io.read(home.scene_file(:inbox, name)) catch e {
+  contents = home.read_scene(:inbox, name) catch e {
     if e.reason is :missing | :changed { return false }
-    if e.reason is :denied { return true }
+    if e.reason is :denied | :too_large { return true }
     fail e
   }
 
@@ -37,8 +37,9 @@ pub fn Intake.is_complete(edit self, home: Folder, name: Str, stat: io.Stat) -> 
 
 // A file is only judged once it's in working/, since a sender may replace it until then.
 pub fn judge(home: Folder, name: Str) -> Verdict {
-  contents = io.read(home.scene_file(:working, name)) catch e {
+  contents = home.read_scene(:working, name) catch e {
     if e.reason is :missing | :changed | :denied { return :reject("it can't be read") }
+    if e.reason is :too_large { return :reject("it has over 1 GiB") }
     fail e
   }
 

@@ -77,7 +77,7 @@ fn Worker.take_arrivals(edit self) -> Bool {
     @helpers.tend()
 
     // A second file of the same name has to wait until the first is settled.
-    if @schedule.has(name) or not @intake.is_complete(@home, name, stat) {
+    if @schedule.has(name) or not @intake.is_ready(@home, name, stat) {
       took_all = false
     } else if @home.has(:working, name) {
       // Someone else has put one there, which the next start will take up.
