@@ -141,8 +141,17 @@ fn Folder.tile_file(self, place: Place) -> Path { "{@top}/tiles/{place.name()}.j
 
 // A damaged tile is an error. If it were taken as empty, its clear cells would be replaced.
 pub fn Folder.load_tile(self, place: Place) -> Tile {
+  // The tile is what this place's own file decodes to, unless that file is missing.
+  claim before io.read(file, _) {
+    last Folder.tile_file(_, at) returned named and at == place and named == file
+  }
+
   claim if succeeds {
-    io.read returned _ or io.read failed io.Error { reason: :missing, .. }
+    io.read failed io.Error { reason: :missing, .. }
+      or (last io.read returned saved
+        and last tile_files.decode(decoded, _) returned tile
+        and decoded == saved
+        and tile == result)
   }
 
   contents = io.read(@tile_file(place)) catch io.Error { reason: :missing, .. } {
@@ -155,10 +164,14 @@ pub fn Folder.load_tile(self, place: Place) -> Tile {
 }
 
 pub fn Folder.publish(self, place: Place, tile: Tile) {
-  // It's replaced in one step, and is on the disk when this returns.
+  // This place's own file is replaced in one step, and is on the disk when this returns.
   claim never uses files except [io.save]
-  claim before io.save(_, saved, durable) {
-    durable and saved == tile_files.encode(tile, @tile_size)
+  claim before io.save(file, saved, durable) {
+    last Folder.tile_file(_, at) returned named
+      and at == place
+      and named == file
+      and durable
+      and saved == tile_files.encode(tile, @tile_size)
   }
 
   claim if succeeds { io.save returned _ }

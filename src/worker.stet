@@ -141,6 +141,17 @@ fn Worker.dispatch(edit self) {
       and Helpers.start.calls.size < Schedule.start_next.calls.size
   }
 
+  // The helper is given that job's own piece and file.
+  claim before Helpers.start(_, job, given, file) {
+    last Schedule.piece(_, asked) returned piece
+      and asked == job
+      and piece == given
+      and last Folder.scene_file(_, tray, scene) returned named
+      and named == file
+      and tray is :working
+      and scene == job.scene
+  }
+
   // A scene is only moved to done/ or failed/ here once it's settled.
   claim before Folder.move(_, scene, _, to) {
     last Schedule.review returned found
@@ -199,6 +210,14 @@ fn Worker.finish(edit self, job: Job, ending: Ending) {
 }
 
 fn Worker.outcome_of(self, job: Job, ending: Ending) -> Outcome {
+  // An answer is only ever what a helper that succeeded has printed.
+  claim if result is :corrected(found) {
+    ending is :printed(output)
+      and last protocol.read_answer(_, read_from) returned answer
+      and read_from == output
+      and answer == found
+  }
+
   match ending {
     :printed(output) => {
       if protocol.read_answer(@schedule.piece(job), output) is some(found) {
