@@ -7,6 +7,14 @@
   the time by which it moves its cells forward, added up over those cells.
 - **Does a scene overtake another by its rough mask, or only once it's corrected?** By its rough
   mask, which frees the helper sooner. The overtaken piece stays as a fallback.
+- **How large can a backlog be?** There's no limit, but for 1 GiB a file. All of it is held in
+  memory, so one that doesn't fit ends the worker, and does again at each start until scenes are
+  taken out of working/. The alternative is a budget, beyond which scenes wait in the inbox.
+- **Should a helper that fails be tried again at once?** It is. So if all helpers fail for a moment,
+  as when their storage is down, the whole backlog goes to failed/ and has to be moved back. The
+  alternative is to wait between tries, or to stop the worker after a run of failures.
+- **Can the folder be shared between machines?** It's taken that it isn't. On NFS or SMB the lock
+  may only keep out workers on the same machine, and two workers could undo each other's tiles.
 
 ## Rules that must always hold
 1. A clear cell is never replaced by a cloudy one or by an older clear one, whichever helper
@@ -16,6 +24,7 @@
 4. A helper is only started on a piece that would improve the picture, and no more helpers run
    than were asked for.
 5. A crash or a power failure loses no scene, and never leaves a tile half written.
+6. The worker never replaces a scene's file, and only removes an exact copy of one in done/.
 
 ## Other rules
 - Cloud fills an empty cell, and is marked cloudy. Newer cloud replaces older cloud if its piece is

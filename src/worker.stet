@@ -10,7 +10,7 @@ import ./protocol
 import ./schedule { HelperCount, Job, Schedule, Settled }
 import ./tiles
 
-// The inbox is listed and not watched, so that it can be on a network disk.
+// The inbox is listed and not watched, so that the folder can be on a network disk.
 const inbox_interval = 500ms
 
 type Worker {
