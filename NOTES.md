@@ -1,20 +1,12 @@
 # Notes
 
 ## Open questions
-- **Do tiles hold pixels?** The spec gives a scene no pixels, so a tile says which scene each cell
-  comes from. Helpers keep the corrected imagery, and a renderer follows the tile to it.
-- **"The most stale or cloudy cells": the most cells, or the stalest?** Both count. A piece is worth
-  the time by which it moves its cells forward, added up over those cells.
-- **Does a scene overtake another by its rough mask, or only once it's corrected?** By its rough
-  mask, which frees the helper sooner. The overtaken piece stays as a fallback.
 - **How large can a backlog be?** There's no limit, but for 1 GiB a file. All of it is held in
   memory, so one that doesn't fit ends the worker, and does again at each start until scenes are
   taken out of working/. The alternative is a budget, beyond which scenes wait in the inbox.
 - **Should a helper that fails be tried again at once?** It is. So if all helpers fail for a moment,
   as when their storage is down, the whole backlog goes to failed/ and has to be moved back. The
   alternative is to wait between tries, or to stop the worker after a run of failures.
-- **Can the folder be shared between machines?** It's taken that it isn't. On NFS or SMB the lock
-  may only keep out workers on the same machine, and two workers could undo each other's tiles.
 
 ## Rules that must always hold
 1. A clear cell is never replaced by a cloudy one or by an older clear one, whichever helper
@@ -27,12 +19,16 @@
 6. The worker never replaces a scene's file, and only removes an exact copy of one in done/.
 
 ## Other rules
+- A tile names each cell's source, and holds no pixels. Helpers keep the corrected imagery, and a
+  renderer follows the tile to it.
 - Cloud fills an empty cell, and is marked cloudy. Newer cloud replaces older cloud if its piece is
   corrected anyway, but no helper is started for that.
 - Between two scenes of the same capture time and sky, the first to be corrected keeps the cell.
+- A piece is worth the staleness that it takes off its cells, added up over those cells.
 - Clearing a cloudy or empty cell is worth a year of staleness, and no cell is worth more. Cloud in
   an empty cell is worth one second. Between equal pieces, the newer scene goes first.
 - A piece waits as a fallback while better ones, running or waiting, promise all its cells.
+- A rough mask is enough to overtake a running piece, which stays as a fallback.
 - After three cancels on a tile with no answer in between, its helpers are left to finish, so that
   a stream of better scenes can't keep it stale.
 - A canceled helper counts toward `--helpers` until it has exited. Whatever it prints, and however
@@ -53,4 +49,6 @@
 - A file whose name is in working/ waits in the inbox until that scene has moved on.
 - The inbox is read twice a second. Only regular files that end in .json count. One that doesn't
   parse is rejected once it has stayed the same for 10 seconds.
-- Only one worker can use a folder at a time.
+- A folder belongs to one machine, and only one worker can use it at a time. On NFS or SMB the lock
+  may not keep out another machine's.
+- Only the worker touches tiles/.
