@@ -12,7 +12,7 @@ import ./tile_files
 
 with scenarios
 
-// A scene's file. The fake helper takes its orders from the last three fields.
+// A scene's file. The fake helper takes its orders from the fields after `mask`.
 data Scene is Json {
   captured: Text,
   x: Int = 0,
@@ -21,6 +21,7 @@ data Scene is Json {
   truth: List<Text>,
   seconds: Int = 10,
   exit_code: u8 = 0,
+  outage_seconds: Int = 0,  // How long helpers fail for, from the first one's start.
 }
 
 // A scene from a day of January 2027. Spaces separate the rows.
@@ -33,11 +34,19 @@ fn scene(day: Int, rough: Str, truth: Str? = none, seconds: Int = 10) -> Scene {
   }
 }
 
+fn is_storage_down(asked: Scene) -> Bool {
+  if asked.outage_seconds == 0 { return false }
+  io.append_lines("calls", "{Clock.now().ms()}\n")
+  first = io.read_text("calls").lines()[0].to_int() else panic("it's a time")
+  Clock.now() - Moment.from_ms(first) < 1s * asked.outage_seconds
+}
+
 // Works for a while, and then prints the window's part of the scene's truth.
 fn correct_piece() -> u8 {
   args = Env.args()
   asked = json.decode<Scene>(io.read("{args[0]}"))
   [x, y, width, height] = args[1..].filter_map(arg => arg.to_int()) else panic("it takes a window")
+  if is_storage_down(asked) { return 1 }
   _ = tasks.sleep(1s * asked.seconds)
   for row in asked.truth[y - asked.y..].first_items(height) {
     Console.print(row[x - asked.x..][..width])
@@ -119,6 +128,16 @@ test "a piece whose helper keeps failing gives way to its fallback" {
     send("b", broken)
     expect drain("--timeout 30s", exit_code: 3).count(reason) == 3
     expect tile() == "AAAA" and trays_of("b") == "failed"
+  })
+}
+
+test "a backlog outlasts an outage of two seconds" {
+  set_time_limit(120s)
+  with_machine(() => {
+    sent = Scene { ..scene(1, ".. .."), outage_seconds: 2 }
+    for i in 0..100 { send("s{i}", Scene { ..sent, x: i * 2 }) }
+    _ = drain()
+    for i in 0..100 { expect trays_of("s{i}") == "done" }
   })
 }
 
