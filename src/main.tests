@@ -141,6 +141,35 @@ test "a backlog outlasts an outage of two seconds" {
   })
 }
 
+type Column = Int where 0 <= it <= 3
+type Day = Int where 1 <= it <= 4
+type Few = Int where 1 <= it <= 4
+type UnderTenMinutes = Int where 1 <= it < 600
+
+data Strip { x: Column, width: Few, day: Day }
+
+test "no outage of under ten minutes fails a scene, or leaves a cell stale" (
+  outage_seconds: UnderTenMinutes,
+  helpers: Few,
+  strips: [Strip; 3],
+) {
+  set_time_limit(120s)
+  with_machine(() => {
+    for i, strip in strips {
+      send("{i}", Scene { ..scene(strip.day, ".".repeat(strip.width)), x: strip.x, outage_seconds })
+    }
+
+    _ = drain("--helpers {helpers}")
+    row = [0, 1, 2, 3].map(column => copy tile("{column}_0")[..2]).join("")
+    for i, strip in strips {
+      expect trays_of("{i}") == "done"
+      for x in strip.x..strip.x + strip.width {
+        expect row[x].to_digit(10) is some(shown) and strips[shown].day >= strip.day
+      }
+    }
+  })
+}
+
 // Runs the worker to its end, and does `meanwhile` after it has run for `delay`.
 fn drain_while(delay: Duration, more: Str, exit_code: Int = 0, meanwhile: concurrent fn()) -> Text {
   (log, _) = tasks.all(
