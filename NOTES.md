@@ -4,9 +4,6 @@
 - **How large can a backlog be?** There's no limit, but for 1 GiB a file. All of it is held in
   memory, so one that doesn't fit ends the worker, and does again at each start until scenes are
   taken out of working/. The alternative is a budget, beyond which scenes wait in the inbox.
-- **Should a helper that fails be tried again at once?** It is. So if all helpers fail for a moment,
-  as when their storage is down, the whole backlog goes to failed/ and has to be moved back. The
-  alternative is to wait between tries, or to stop the worker after a run of failures.
 
 ## Rules that must always hold
 1. A clear cell is never replaced by a cloudy one or by an older clear one, whichever helper
@@ -17,6 +14,7 @@
    than were asked for.
 5. A crash or a power failure loses no scene, and never leaves a tile half written.
 6. The worker never replaces a scene's file, and only removes an exact copy of one in done/.
+7. In one run, no piece is tried again before its wait is over.
 
 ## Other rules
 - A tile names each cell's source, and holds no pixels. Helpers keep the corrected imagery, and a
@@ -32,11 +30,13 @@
 - After three cancels on a tile with no answer in between, its helpers are left to finish, so that
   a stream of better scenes can't keep it stale.
 - A canceled helper counts toward `--helpers` until it has exited. Whatever it prints, and however
-  it exits, that costs its piece no try.
+  it exits, that costs its piece no try and no wait.
 - The helper's mask overrules the rough one, either way. A piece whose rough mask promises nothing
   is never looked at.
 - A helper fails if it exits with an error, times out, leaves a process running or prints anything
-  but the mask. It's tried again at once, and a restart resets the count of tries.
+  but the mask. A restart resets the count of tries.
+- A piece that waits for its next try holds back only worse pieces. One that promises just as much
+  goes ahead, and the first to be corrected keeps the cells.
 - Time limits and the SIGKILL are checked between one file and the next. They can be late by the
   time that it takes to handle one file, or to rank a new batch.
 - A helper that can't be started, a damaged tile or a disk error stops the worker. Its scenes stay

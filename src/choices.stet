@@ -99,9 +99,10 @@ pub fn overtaken(contest: Contest) -> List<Text> {
   })
 }
 
-pub spec fn is_worth_starting(contest: Contest, scene: Str) -> Bool {
+pub spec fn is_worth_starting(contest: Contest, scene: Str, now: MonotonicTime) -> Bool {
   contest.entrants.get(scene) is some(entrant)
     and entrant.stage is :waiting
+    and entrant.retry_at <= now
     and not contests.is_beaten(entrant.piece, contest.tile.cells)
 }
 
@@ -109,17 +110,25 @@ pub spec fn has_helper(contest: Contest) -> Bool {
   any _, entrant in contest.entrants { entrant.stage is not :waiting }
 }
 
-// The waiting piece that would add most to what the running ones promise. A piece that leads in no
-// cell is a fallback, and isn't offered until a rival falls short.
-pub fn best_offer(contest: Contest) -> Offer? {
-  // No helper is spent on a piece that the tile has already beaten.
-  claim if result is some(offer) { is_worth_starting(contest, offer.scene) }
+pub spec fn has_delay(contest: Contest, now: MonotonicTime) -> Bool {
+  any _, entrant in contest.entrants { entrant.retry_at > now }
+}
 
-  // If no helper is at work on the tile, something is offered as long as any piece could improve
-  // it.
-  claim result is not none or has_helper(contest) or every _, entrant in contest.entrants {
-    contests.is_beaten(entrant.piece, contest.tile.cells)
-  }
+// The waiting piece that would add most to what the running ones promise. A piece that leads in no
+// cell is a fallback, and isn't offered until a rival falls short. A delayed piece isn't offered,
+// but is still a rival.
+pub fn best_offer(contest: Contest, now: MonotonicTime) -> Offer? {
+  // No helper is spent on a piece that the tile has already beaten.
+  claim if result is some(offer) { is_worth_starting(contest, offer.scene, now) }
+
+  // If none of the tile's pieces has a helper or a delay, something is offered as long as any could
+  // improve it.
+  claim result is not none
+    or has_helper(contest)
+    or has_delay(contest, now)
+    or every _, entrant in contest.entrants {
+      contests.is_beaten(entrant.piece, contest.tile.cells)
+    }
 
   expected = forecast(contest, entrant => entrant.stage is :running)
   best = forecast(contest, _ => true)
@@ -128,10 +137,14 @@ pub fn best_offer(contest: Contest) -> Offer? {
   var chosen: Offer? = none
   for scene, entrant in contest.entrants {
     invariant chosen is not none or every name, seen in contest.entrants {
-      _rest.has(name) or seen.stage is not :waiting or not is_leader(seen.piece, expected, best)
+      _rest.has(name)
+        or seen.stage is not :waiting
+        or seen.retry_at > now
+        or not is_leader(seen.piece, expected, best)
     }
 
-    if entrant.stage is not :waiting or not leads(entrant.piece, expected, best) { continue }
+    if entrant.stage is not :waiting or entrant.retry_at > now { continue }
+    if not leads(entrant.piece, expected, best) { continue }
     var total = 0
     for i, grade in expected { total += worth(entrant.piece.promise(i), grade) }
     offer = Offer { worth: total, captured: entrant.piece.source.captured, scene }

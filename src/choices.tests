@@ -1,6 +1,8 @@
-import ./samples { contest_of, correct, piece }
+import ./samples { contest_of, correct, minute, piece }
 
-fn next(contest: Contest) -> Text { copy best_offer(contest)?.scene else "nothing" }
+fn next(contest: Contest, now: Int = 0) -> Text {
+  copy best_offer(contest, minute(now))?.scene else "nothing"
+}
 
 test "the piece that clears most cells goes first" {
   expect next(contest_of([piece("a", 1, "...#"), piece("b", 2, "###.")])) == "a"
@@ -22,6 +24,15 @@ test "a fallback isn't offered until its rival finds cloud" {
   expect next(contest) == "nothing"
   _ = contest.finish("b", :corrected(samples.mask("..#.")))
   expect next(contest) == "a"
+}
+
+test "a delayed piece holds back its fallback, but not a piece that's as good in some cell" {
+  var contest = contest_of([piece("a", 1, "...#"), piece("b", 2, "...#")])
+  contest.start("b")
+  _ = contest.finish("b", :failed(minute(5)))
+  expect next(contest, now: 4) == "nothing" and next(contest, now: 5) == "b"
+  contest.add(each(piece("c", 1, "...."), piece("c", 2, "...#")))
+  expect next(contest, now: 4) == "c"
 }
 
 test "two pieces that promise the same don't both get a helper, and neither is overtaken" {

@@ -7,13 +7,20 @@ import ./tiles { Tile }
 // A stopping piece has been canceled, but its helper hasn't exited yet.
 pub type Stage = waiting | running | stopping
 
-pub data Entrant { piece: Piece, stage: Stage = :waiting, failures: Size = 0 }
+pub data Entrant {
+  piece: Piece,
+  stage: Stage = :waiting,
+  failures: Size = 0,
+  retry_at: MonotonicTime = MonotonicTime.distant_past(),  // It isn't started before this.
+}
 
 // How a helper ended.
-pub type Outcome = corrected(Mask) | stopped | failed
+pub type Outcome = corrected(Mask) | stopped | failed(retry_at: MonotonicTime)
 
-// What became of its piece.
-pub type Fate = merged(replaced: Size) | kept | given_up
+// What became of its piece. A delayed piece is kept too, but has to wait for its next try.
+pub type Fate = merged(replaced: Size) | kept | delayed | given_up
+
+pub fn Fate.is_final(self) -> Bool { self is :merged(_) | :given_up }
 
 pub spec fn Fate.has_changed_tile(self) -> Bool { self is :merged(replaced) and replaced > 0 }
 
@@ -38,24 +45,32 @@ pub type Contest {
     }
   }
 
-// The piece is still there, and has used up no more of its tries.
+// The piece is still there, has used up no more of its tries, and waits no longer or shorter.
 pub spec fn is_kept(was: Entrant, now: Entrant?) -> Bool {
-  now is some(entrant) and entrant.piece == was.piece and entrant.failures == was.failures
+  now is some(entrant)
+    and entrant.piece == was.piece
+    and entrant.failures == was.failures
+    and entrant.retry_at == was.retry_at
 }
 
-// What the end of a helper does to its own piece. The piece waits again after a cancel, which costs
-// it no try however the helper then ends, and after its first and second failures. The 3 is the
-// README's, and is written out so that a slip in `max_tries` can't change the claim too.
+spec fn is_delayed(was: Entrant, now: Entrant?, failures: Int, retry_at: MonotonicTime) -> Bool {
+  now is some(entrant)
+    and entrant.piece == was.piece
+    and entrant.stage is :waiting
+    and entrant.failures == failures
+    and entrant.retry_at == retry_at
+}
+
+// What the end of a helper does to its own piece. A cancel costs it no try and no delay, however
+// the helper then ends. Its first and second failures delay it. The 3 is the README's, and is
+// written out so that a slip in `max_tries` can't change the claim too.
 pub spec fn is_due(was: Entrant, outcome: Outcome, fate: Fate, now: Entrant?) -> Bool {
   match outcome {
     :corrected(_) => fate is :merged(_) and now is none
     _ if outcome is :stopped or was.stage is :stopping =>
       fate is :kept and is_kept(was, now) and now?.stage == :waiting
-    _ if was.failures + 1 < 3 => fate is :kept
-      and now is some(entrant)
-      and entrant.piece == was.piece
-      and entrant.failures == was.failures + 1
-      and entrant.stage is :waiting
+    :failed(retry_at) if was.failures + 1 < 3 =>
+      fate is :delayed and is_delayed(was, now, was.failures + 1, retry_at)
     else => fate is :given_up and now is none
   }
 }
@@ -102,6 +117,19 @@ pub fn Contest.add(edit self, take piece: Piece) {
 
   scene = copy piece.source.scene
   @entrants[scene] = Entrant { piece }
+}
+
+// The soonest that a delay which isn't over will end.
+pub fn Contest.next_retry(self, now: MonotonicTime) -> MonotonicTime? {
+  claim every _, entrant in @entrants {
+    entrant.retry_at <= now or (result is some(soonest) and soonest <= entrant.retry_at)
+  }
+
+  @entrants
+    .filter_map((_, entrant) => {
+      if entrant.retry_at > now { some(entrant.retry_at) } else { none }
+    })
+    .min()
 }
 
 // Drops the waiting pieces that the tile has beaten, and returns their scenes.
@@ -179,14 +207,15 @@ pub fn Contest.finish(edit self, scene: Str, outcome: Outcome) -> Fate {
   fate: Fate = match outcome {
     :corrected(found) => :merged(@tile.merge(entrant.piece.source, found))
     :stopped => :kept
-    :failed if was_canceled => :kept
-    :failed => {
+    :failed(_) if was_canceled => :kept
+    :failed(retry_at) => {
       entrant.failures += 1
-      if entrant.failures < max_tries { :kept } else { :given_up }
+      entrant.retry_at = retry_at
+      if entrant.failures < max_tries { :delayed } else { :given_up }
     }
   }
 
   if fate is :merged(_) { @cancels_since_answer = 0 }
-  if fate is not :kept { @entrants.swap_remove(scene) }
+  if fate.is_final() { @entrants.swap_remove(scene) }
   fate
 }

@@ -1,4 +1,4 @@
-import ./samples { contest_of, correct, mask, picture, piece }
+import ./samples { contest_of, correct, mask, minute, picture, piece }
 
 test "a fallback is kept while its rival runs, and dropped once the rival proves clear" {
   var contest = contest_of([piece("a", 1, "...."), piece("b", 2, "....")])
@@ -24,11 +24,13 @@ test "newer cloud isn't worth a helper" {
 
 test "a piece is given up at its third failure, and a cancel isn't one" {
   var contest = contest_of([piece("a", 1, "....")])
-  for outcome in [Outcome.failed, :stopped, :failed, :stopped] {
+  for _ in 0..2 {
     contest.start("a")
-    expect contest.finish("a", outcome) == :kept
+    expect contest.finish("a", :failed(minute(5))) == :delayed
+    contest.start("a")
+    expect contest.finish("a", :stopped) == :kept
   }
 
   contest.start("a")
-  expect contest.finish("a", :failed) == :given_up and contest.entrants.is_empty()
+  expect contest.finish("a", :failed(minute(5))) == :given_up and contest.entrants.is_empty()
 }

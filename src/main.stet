@@ -1,4 +1,5 @@
-// mosaic FOLDER --helper PROGRAM [--helpers N] [--timeout DURATION] [--tile-size N] [--once]
+// mosaic FOLDER --helper PROGRAM [--helpers N] [--timeout DURATION] [--retry-after DURATION]
+//   [--tile-size N] [--once]
 import cli
 import exec
 import io
@@ -30,7 +31,8 @@ data Options {
   top: cli.File,
   helper: cli.Setting,           // the program that corrects one piece of a scene
   max_helpers: HelperCount = 4,  // how many pieces to correct at once
-  timeout: Timeout = 10m,        // the time limit for each piece
+  timeout: Period = 10m,         // the time limit for each piece
+  retry_after: Period = 5m,      // how long a piece waits for its next try
   tile_size: TileSize?,          // the cells along a tile's side, which is 64 for a new folder
   once: Bool,                    // exit when there's nothing left to do
 }
@@ -40,15 +42,17 @@ Options is cli.Cli {
   helper as "--helper PROGRAM"
   max_helpers as "--helpers N"
   timeout as "--timeout DURATION"
+  retry_after as "--retry-after DURATION"
 }
 
-type Timeout = Duration where it > 0s, "must be more than 0s"
+type Period = Duration where it > 0s, "must be more than 0s"
 
 fn serve(options: Options) -> u8 {
   home = Folder.open(options.top.path(), options.tile_size)
   pool = Helpers.new(options.helper, options.timeout)
   until: worker.Until = if options.once { :idle } else { :canceled }
-  set_aside = worker.run(home, pool, options.max_helpers, until)
+  limits = worker.Limits { max_helpers: options.max_helpers, retry_after: options.retry_after }
+  set_aside = worker.run(home, pool, limits, until)
   if set_aside == 0 { return 0 }
   io.report(3, "mosaic: scenes that failed or were rejected: {set_aside}")
 }

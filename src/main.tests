@@ -3,6 +3,7 @@ import exec
 import json { Json }
 import sim
 import tasks
+import unix
 import server/scenarios {
   becomes_true, power_loss, read_file, remove_file, run_command, set_disk_fault, start_command,
   wait, write_file,
@@ -141,6 +142,42 @@ test "a backlog outlasts an outage of two seconds" {
   })
 }
 
+// When each helper started, in milliseconds since the first did, for scenes that have an outage.
+fn call_times() -> List<Int> {
+  times = (read_file("calls") else "").lines().filter_map(line => line.to_int())
+  times.map(time => time - times[0])
+}
+
+test "a piece is tried again as soon as its wait is over, and the log says how long that is" {
+  with_machine(() => {
+    (option, delay) = each(("", 5m), ("--retry-after 700ms", 700ms))
+    send("a", Scene { ..scene(1, ".. .."), outage_seconds: 3600 })
+    log = drain(option, exit_code: 3)
+    expect log.count("\"a\" on tile 0_0: waits {delay} for its next try") == 2
+    times = call_times()
+    expect times.size == 3
+    for i in 0..2 {
+      expect delay.ms() <= times[i + 1] - times[i] < delay.ms() + 100
+    }
+  })
+}
+
+test "a signal stops a worker that's sitting out a wait, and a restart forgets the wait" {
+  with_machine(() => {
+    send("a", scene(1, ".. .."))
+    send("b", Scene { ..scene(2, ".. ..", truth: "#. .."), outage_seconds: 1 })
+    process = start_command("{command} --once --retry-after 1000000h")
+    wait(1m)
+    (signal, exit_code) = each((unix.SignalKind.term, 143), (unix.SignalKind.kill, 137))
+    process.signal(signal)
+    expect process.wait_for_exit(100ms) == exit_code and Exec.calls.size == 1
+
+    began = Clock.monotonic()
+    _ = drain()
+    expect Clock.monotonic() - began < 30s and tile() == "ABBB"
+  })
+}
+
 type Column = Int where 0 <= it <= 3
 type Day = Int where 1 <= it <= 4
 type Few = Int where 1 <= it <= 4
@@ -253,7 +290,7 @@ test "a helper that ignores its time limit is killed, and gives way to its fallb
     send("a", scene(1, ".. .."))
     send("b", scene(2, ".. .."))
     began = Clock.monotonic()
-    expect drain("--timeout 30s", exit_code: 3).count("it took too long") == 3
+    expect drain("--timeout 30s --retry-after 1s", exit_code: 3).count("it took too long") == 3
     expect Clock.monotonic() - began < 2m and tile() == "AAAA"
   })
 }
@@ -633,7 +670,12 @@ test "a bad command line exits with 2" {
   set_time_limit(120s)
   with_machine(() => {
     expect run_command(
-      each("m", "m --helper h --helpers 0", "m --helper h --tile-size 0")
+      each(
+        "m",
+        "m --helper h --helpers 0",
+        "m --helper h --tile-size 0",
+        "m --helper h --retry-after 0s",
+      )
     ).exit_code == 2
   })
 }

@@ -18,10 +18,13 @@ type Helpers = Int where 1 <= it <= 3
 data Scene { day: Day, rough: [Sky?; 8], truth: [Sky?; 8] }
 
 // The number picks one of the running helpers. A power cut may lose the receipts.
-type Step = arrive(Scene) | answer(u8) | crash(u8) | restart(keeps_receipts: Bool)
+type Step = arrive(Scene) | answer(u8) | crash(u8) | tick | restart(keeps_receipts: Bool)
 
 // The worker may take several steps before it next reviews the schedule.
 data Turn { step: Step, is_dispatch_put_off: Bool }
+
+// In minutes, each of which is a tick.
+const retry_after = 2
 
 type Night {
   schedule: Schedule,
@@ -31,7 +34,9 @@ type Night {
   running: List<Job> = [],
   canceled: Set<Job> = Set(),
   receipts: Set<Job> = Set(),
-  failures: Map<Job, Int> = Map(),      // Since the last restart.
+  failures: Map<Job, Int> = Map(),  // Since the last restart.
+  minute: Int = 0,
+  delayed_at: Map<Job, Int> = Map(),    // Since the last restart.
   has_failed: Map<Text, Bool> = Map(),  // Has each scene that's settled.
 }
 
@@ -64,6 +69,7 @@ fn Night.restart(edit self, keeps_receipts: Bool) {
   @running.clear()
   @canceled.clear()
   @failures.clear()
+  @delayed_at.clear()
   if not keeps_receipts { @receipts.clear() }
   for name in @scenes.keys() {
     if not @has_failed.has(name) { @enter(name) }
@@ -84,10 +90,15 @@ fn Night.end(edit self, pick: Int, answers: Bool) {
   if @running.is_empty() { return }
   job = @running.remove(pick % @running.size)
   was_canceled = @canceled.swap_remove(job)
-  var outcome: Outcome = if was_canceled and pick % 2 == 0 { :stopped } else { :failed }
+  retry_at = samples.minute(@minute + retry_after)
+  var outcome: Outcome = if was_canceled and pick % 2 == 0 { :stopped } else { :failed(retry_at) }
   if answers { outcome = :corrected(@answer(job)) }
 
-  if outcome is :failed and not was_canceled { @failures.increment(job) }
+  if not answers and not was_canceled {
+    @failures.increment(job)
+    @delayed_at[job] = @minute
+  }
+
   fate = @schedule.finish(job, outcome)
   expect (fate is :given_up) == (@failures.get(job) == 3)
   if fate is :merged(replaced) {
@@ -122,7 +133,12 @@ fn Night.looks_useful(self, job: Job) -> Bool {
   })
 }
 
+fn Night.is_delayed(self, job: Job) -> Bool {
+  @delayed_at.get(job) is some(since) and @minute - since < retry_after
+}
+
 fn Night.dispatch(edit self) {
+  @schedule.advance(samples.minute(@minute))
   review = @schedule.review()
   for job in review.canceled { expect @running.has(job) and @canceled.add(job) }
   for settled in review.settled {
@@ -133,7 +149,7 @@ fn Night.dispatch(edit self) {
   }
 
   while @schedule.start_next() is some(job) {
-    expect not @running.has(job)
+    expect not @running.has(job) and not @is_delayed(job)
     @running.push(job)
   }
 
@@ -148,6 +164,7 @@ fn play(helpers: Helpers, turns: [Turn]) {
       :arrive(scene) => night.arrive(scene)
       :answer(pick) => night.end(pick, answers: true)
       :crash(pick) => night.end(pick, answers: false)
+      :tick => night.minute += 1
       :restart(keeps_receipts) => night.restart(keeps_receipts)
     }
 
@@ -155,8 +172,15 @@ fn play(helpers: Helpers, turns: [Turn]) {
   }
 
   night.dispatch()
-  while night.running.first() is some(job) {
-    night.end(0, answers: not night.canceled.has(job))
+  loop {
+    if night.running.first() is some(job) {
+      night.end(0, answers: not night.canceled.has(job))
+    } else if night.delayed_at.any((job, _) => night.is_delayed(job)) {
+      night.minute += 1
+    } else {
+      break
+    }
+
     night.dispatch()
   }
 
@@ -186,8 +210,8 @@ test "so does a long night, in which most rough masks are nearly right" (
 ) {
   var rng = random.new(seed), turns = List<Turn>()
   skies: [Sky?] = [:clear, :clear, :clear, :cloudy, none]
-  for _ in 0..60 {
-    step: Step = match rng.below(20) {
+  for _ in 0..80 {
+    step: Step = match rng.below(26) {
       0..=4 => {
         var scene = Scene { day: rng.below(5), rough: [none; 8], truth: [none; 8] }
         for at in 0..8 {
@@ -203,6 +227,7 @@ test "so does a long night, in which most rough masks are nearly right" (
       }
       5..=10 => :answer(u8(rng.below(6)))
       11..=18 => :crash(u8(rng.below(6)))
+      19..=24 => :tick
       else => :restart(rng.below(2) == 0)
     }
 

@@ -47,14 +47,14 @@ fn is_unrivaled(contest: Contest, entrant: Entrant, at: Int) -> Bool {
   promise(entrant, at) == best_view(contest, at, _ => true)
 }
 
-fn model_offer(contest: Contest) -> Offer? {
+fn model_offer(contest: Contest, delayed: Set<Text>) -> Offer? {
   offers = contest.entrants.filter_map((scene, entrant) => {
     gains = all_cells.map(at => {
       gain(promise(entrant, at), best_view(contest, at, rival => rival.stage is :running))
     })
 
     leads = all_cells.any(at => gains[at] > 0 and is_unrivaled(contest, entrant, at))
-    if entrant.stage is not :waiting or not leads { return none }
+    if entrant.stage is not :waiting or delayed.has(scene) or not leads { return none }
     some(Offer { worth: gains.sum(), captured: entrant.piece.source.captured, scene })
   })
 
@@ -77,6 +77,7 @@ const days = [0, 1, 2, 364, 366, 900]
 
 test "the piece that's offered, and those that are overtaken, are the model's" (seed: u32) {
   var rng = random.new(seed), contest = samples.contest_of([]), cancels = 0
+  var failed_at = Map<Text, Int>()
   for step in 0..40 {
     names = contest.entrants.keys()
     if names.is_empty() or rng.below(4) == 0 {
@@ -87,6 +88,10 @@ test "the piece that's offered, and those that are overtaken, are the model's" (
       match contest.entrants[scene].stage {
         :waiting => contest.start(scene)
         :stopping => _ = contest.finish(scene, :stopped)
+        :running if rng.below(4) == 0 => {
+          _ = contest.finish(scene, :failed(samples.minute(step + 5)))
+          failed_at[scene] = step
+        }
         :running if rng.below(3) > 0 => {
           contest.cancel(scene)
           cancels += 1
@@ -98,7 +103,8 @@ test "the piece that's offered, and those that are overtaken, are the model's" (
       }
     }
 
-    expect choices.best_offer(contest) == model_offer(contest)
+    delayed = Set.of(failed_at.keys().filter(scene => step - failed_at[scene] < 5))
+    expect choices.best_offer(contest, samples.minute(step)) == model_offer(contest, delayed)
     expect choices.overtaken(contest) == model_overtaken(contest, cancels)
   }
 }

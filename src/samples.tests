@@ -4,6 +4,9 @@ import ./contests { Contest }
 import ./pieces { Piece, Place, Window }
 import ./tiles { Tile }
 
+// A reading of the monotonic clock.
+pub fn minute(count: Int) -> MonotonicTime { MonotonicTime.distant_past() + 1m * count }
+
 pub fn source(scene: Str, day: Int) -> Frozen<Source> {
   Frozen.of(Source { scene, captured: Moment.epoch() + 24h * day })
 }

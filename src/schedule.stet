@@ -1,7 +1,7 @@
 // Shares the helpers among all the tiles. It knows nothing about processes or files.
 //
-// Add scenes and report finished jobs, then call `review`, and then `start_next` until it returns
-// none. A tile is only held here while it has pieces.
+// Add scenes, report finished jobs and advance the time, then call `review`, and then `start_next`
+// until it returns none. A tile is only held here while it has pieces.
 import ./cells { Cell }
 import ./choices { Offer }
 import ./contests { Contest, Entrant, Fate, Outcome }
@@ -27,6 +27,9 @@ pub type Schedule {
   contests: Map<Place, Contest> = Map(),
   // The best offer of each contest that has one. It's out of date for a place that's in `changed`.
   offers: Map<Place, Offer> = Map(),
+  // When to review each contest that has a delayed piece.
+  alarms: Map<Place, MonotonicTime> = Map(),
+  pub readonly now: MonotonicTime = MonotonicTime.distant_past(),
   changed: Set<Place> = Set(),
   scenes: Map<Text, Progress> = Map(),
   settled: List<Settled> = [],
@@ -37,12 +40,23 @@ pub type Schedule {
   // A stored offer still holds, unless its tile is due for a review.
   claim every place, offer in @offers {
     @changed.has(place)
-      or (@contests.has(place) and choices.is_worth_starting(@contests[place], offer.scene))
+      or (@contests.has(place) and choices.is_worth_starting(@contests[place], offer.scene, @now))
   }
 
-  // No tile is forgotten. Each is due for a review, has an offer, or waits for a helper to exit.
+  // No tile is forgotten. Each is due for a review, has an offer, or waits for a helper to exit or
+  // a delay to end.
   claim every place, contest in @contests {
-    @changed.has(place) or @offers.has(place) or choices.has_helper(contest)
+    @changed.has(place)
+      or @offers.has(place)
+      or choices.has_helper(contest)
+      or choices.has_delay(contest, @now)
+  }
+
+  // No delay is overslept.
+  claim every place, contest in @contests {
+    @changed.has(place) or every _, entrant in contest.entrants {
+      entrant.retry_at <= @now or (@alarms.get(place) is some(alarm) and alarm <= entrant.retry_at)
+    }
   }
 
   // A scene is only counted as settled once none of its pieces is held.
@@ -82,7 +96,7 @@ spec fn loses_nothing(was: Map<Place, Contest>, now: Map<Place, Contest>) -> Boo
   }
 }
 
-// The piece that a job names, with its stage and its count of failures.
+// The piece that a job names, with its stage, its count of failures and its delay.
 pub spec fn Schedule.entrant(self, job: Job) -> Entrant? {
   (try @contests.get(job.place)).entrants.get(job.scene)
 }
@@ -178,8 +192,29 @@ pub fn Schedule.finish(edit self, job: Job, outcome: Outcome) -> Fate {
   @changed.add(job.place)
   fate = @contests[job.place].finish(job.scene, outcome)
   if fate is :given_up { @scenes[job.scene].has_failed = true }
-  if fate is not :kept { @count_off_piece(job.scene) }
+  if fate.is_final() { @count_off_piece(job.scene) }
   fate
+}
+
+// When a delay will next end, as of the last review.
+pub fn Schedule.next_alarm(self) -> MonotonicTime {
+  var soonest = MonotonicTime.distant_future()
+  for _, alarm in @alarms { soonest = min(soonest, alarm) }
+  soonest
+}
+
+// Tells the schedule the time. The end of a delay is news for its tile.
+pub fn Schedule.advance(edit self, now: MonotonicTime) {
+  require now >= @now
+  claim @now == now
+
+  @changed.extend(@alarms.filter_map((place, alarm) => if alarm <= now {
+    some(place)
+  } else {
+    none
+  }))
+
+  @now = now
 }
 
 // Looks again at each tile that has had news.
@@ -208,18 +243,11 @@ fn Schedule.review_tile(edit self, place: Place) -> List<Text> {
   edit contest = @contests[place]
   beaten = contest.drop_beaten()
   overtaken = cancel_overtaken(edit contest)
-  update_offer(edit @offers, place, contest)
+  update_offer(edit @offers, place, contest, @now)
+  update_alarm(edit @alarms, place, contest, @now)
   if contest.entrants.is_empty() { @contests.swap_remove(place) }
   @changed.swap_remove(place)
-  for at, scene in beaten {
-    invariant every name: Text {
-      pieces_held(@contests, name) + (if beaten[at..].has(name) { 1 } else { 0 })
-        <= pieces_left(@scenes, name)
-    }
-
-    @count_off_piece(scene)
-  }
-
+  @count_off_pieces(beaten)
   overtaken
 }
 
@@ -253,15 +281,17 @@ pub fn Schedule.start_next(edit self) -> Job? {
   claim if result is some(job) { (old @busy).size < @max_helpers and @busy.has(job) }
   claim every job in old @busy { @busy.has(job) }
 
-  // The job has no helper yet, and would improve its tile as that is now.
+  // The job has no helper yet, has sat out any delay, and would improve its tile as that is now.
   claim if result is some(job) {
     not (old @busy).has(job)
       and @entrant(job) is some(entrant)
+      and entrant.retry_at <= @now
       and not contests.is_beaten(entrant.piece, @shown(job.place))
   }
 
-  // The work never stalls. While any piece is left, some helper is out.
-  claim @contests.is_empty() or not @busy.is_empty()
+  // The work never stalls. Some helper is out, unless every tile that's left has a delay to sit
+  // out.
+  claim not @busy.is_empty() or every _, contest in @contests { choices.has_delay(contest, @now) }
 
   if @busy.size >= @max_helpers { return none }
   prove every place, contest in @contests {
@@ -273,7 +303,7 @@ pub fn Schedule.start_next(edit self) -> Job? {
   job = try @best_job()
   @busy.add(job)
   @contests[job.place].start(job.scene)
-  update_offer(edit @offers, job.place, @contests[job.place])
+  update_offer(edit @offers, job.place, @contests[job.place], @now)
   job
 }
 
@@ -294,10 +324,42 @@ fn Schedule.best_job(self) -> Job? {
   Job { scene: (try greatest).scene, place: try best }
 }
 
-fn update_offer(edit offers: Map<Place, Offer>, place: Place, contest: Contest) {
-  match choices.best_offer(contest) {
+fn update_offer(
+  edit offers: Map<Place, Offer>,
+  place: Place,
+  contest: Contest,
+  now: MonotonicTime,
+) {
+  match choices.best_offer(contest, now) {
     some(offer) => offers[place] = offer
     none => offers.swap_remove(place)
+  }
+}
+
+fn update_alarm(
+  edit alarms: Map<Place, MonotonicTime>,
+  place: Place,
+  contest: Contest,
+  now: MonotonicTime,
+) {
+  match contest.next_retry(now) {
+    some(alarm) => alarms[place] = alarm
+    none => alarms.swap_remove(place)
+  }
+}
+
+fn Schedule.count_off_pieces(edit self, scenes: [Text]) {
+  proved require every i, scene in scenes { not scenes[i + 1..].has(scene) }
+  proved require every scene in scenes {
+    pieces_held(@contests, scene) < pieces_left(@scenes, scene)
+  }
+
+  for at, scene in scenes {
+    invariant every name in scenes[at..] {
+      pieces_held(@contests, name) < pieces_left(@scenes, name)
+    }
+
+    @count_off_piece(scene)
   }
 }
 

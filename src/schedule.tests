@@ -1,4 +1,4 @@
-import ./samples { mask, piece }
+import ./samples { mask, minute, piece }
 
 fn Schedule.arrive(edit self, scene: Str, day: Int, marks: [Str]) {
   cut = List.filled_by(marks.size, column => piece(scene, day, marks[column], column))
@@ -36,13 +36,33 @@ test "a scene with a piece that was given up is settled as failed, after its oth
   schedule.arrive("a", 1, ["....", "...#"])
   for _ in 0..contests.max_tries {
     expect schedule.review().settled.is_empty() and schedule.start_next() == job("a")
-    _ = schedule.finish(job("a"), :failed)
+    _ = schedule.finish(job("a"), :failed(minute(0)))
   }
 
   expect schedule.review().settled.is_empty() and schedule.start_next() == job("a", 1)
   _ = schedule.finish(job("a", 1), :corrected(mask("....")))
   expect schedule.review().settled == [Settled { scene: "a", has_failed: true }]
   expect schedule.is_idle()
+}
+
+test "a delayed piece frees its helper, and is dropped if the tile beats it meanwhile" {
+  var schedule = Schedule.new(1)
+  schedule.arrive("a", 1, ["....", "...#"])
+  for column in 0..2 {
+    expect schedule.review().settled.is_empty() and schedule.start_next() == job("a", column)
+    _ = schedule.finish(job("a", column), :failed(minute(5 + column)))
+  }
+
+  schedule.arrive("b", 2, ["...."])
+  _ = schedule.review()
+  expect schedule.next_alarm() == minute(5) and schedule.start_next() == job("b")
+  _ = schedule.finish(job("b"), :corrected(mask("....")))
+  _ = schedule.review()
+  expect schedule.next_alarm() == minute(6) and schedule.start_next() is none
+
+  schedule.advance(minute(6))
+  _ = schedule.review()
+  expect schedule.start_next() == job("a", 1)
 }
 
 test "a stream of ever better scenes can't keep a tile from being refreshed" {

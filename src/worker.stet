@@ -18,14 +18,17 @@ type Worker {
   intake: Intake,
   helpers: Helpers,
   schedule: Schedule,
+  retry_after: Duration,
   scenes_set_aside: Size = 0,
 }
 
 pub type Until = canceled | idle
 
+pub data Limits { max_helpers: HelperCount, retry_after: Duration }
+
 // However it ends, it stops the helpers first. Their scenes stay in working/ for the next run.
 // Returns how many scenes failed or were rejected.
-pub fn run(take home: Folder, take pool: Helpers, max_helpers: HelperCount, until: Until) -> Size {
+pub fn run(take home: Folder, take pool: Helpers, limits: Limits, until: Until) -> Size {
   // The claims on these methods only count if there's no way around them.
   claim never uses Schedule.finish except [Worker.finish]
   claim never uses Folder.publish except [Worker.finish]
@@ -33,12 +36,19 @@ pub fn run(take home: Folder, take pool: Helpers, max_helpers: HelperCount, unti
   claim never uses Schedule.add except [Worker.enter]
   claim never uses Folder.remove_copy except [Worker.take_up]
   claim never uses Helpers.start except [Worker.dispatch]
+  claim never uses Schedule.advance except [Worker.dispatch]
 
   // A review drops fallbacks for good, so there's none after a tile has failed to be published.
   claim before Schedule.review(_) { Worker.finish never failed }
 
-  plan = Schedule.new(max_helpers)
-  var worker = Worker { home, intake: Intake.new(), helpers: pool, schedule: plan }
+  var worker = Worker {
+    home,
+    intake: Intake.new(),
+    helpers: pool,
+    schedule: Schedule.new(limits.max_helpers),
+    retry_after: limits.retry_after,
+  }
+
   worker.work(until) catch e {
     worker.helpers.stop_all()
 
@@ -62,7 +72,7 @@ fn Worker.work(edit self, until: Until) {
 
     @dispatch()
     if until is :idle and is_inbox_empty and @schedule.is_idle() { return }
-    @helpers.wait(next_listing - Clock.monotonic())
+    @helpers.wait(min(next_listing, @schedule.next_alarm()) - Clock.monotonic())
     while @helpers.next_ending() is some((job, ending)) {
       @finish(job, ending)
       @helpers.tend()
@@ -158,6 +168,10 @@ fn Worker.dispatch(edit self) {
       and found.settled.has(Settled { scene, has_failed: to is :failed })
   }
 
+  // The schedule's time is never ahead of the clock, which would cut a delay short.
+  claim before Schedule.advance(_, now) { last Clock.monotonic returned time and time == now }
+
+  @schedule.advance(Clock.monotonic())
   review = @schedule.review()
   for job in review.canceled {
     @helpers.stop(job)
@@ -204,6 +218,7 @@ fn Worker.finish(edit self, job: Job, ending: Ending) {
       @home.add_receipt(job.scene, job.place)
       log(job, "replaced {replaced.with_noun("cell", "cells")}")
     }
+    :delayed => log(job, "waits {@retry_after} for its next try")
     :given_up => log(job, "given up")
     :kept => {}
   }
@@ -218,6 +233,11 @@ fn Worker.outcome_of(self, job: Job, ending: Ending) -> Outcome {
       and answer == found
   }
 
+  // A delay is the whole of --retry-after, counted from when the helper is known to have ended.
+  claim if result is :failed(retry_at) {
+    last Clock.monotonic returned now and retry_at == now + @retry_after
+  }
+
   match ending {
     :printed(output) => {
       if protocol.read_answer(@schedule.piece(job), output) is some(found) {
@@ -230,7 +250,7 @@ fn Worker.outcome_of(self, job: Job, ending: Ending) -> Outcome {
     :stopped => return :stopped
   }
 
-  :failed
+  :failed(Clock.monotonic() + @retry_after)
 }
 
 fn log(job: Job, news: Str) {

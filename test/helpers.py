@@ -110,7 +110,7 @@ def a_helper_that_leaves_a_process_fails_and_that_process_is_killed():
     send("fallback", 1)
     send("leaves_child", 2)
     send("leaves_daemon", 3)
-    with running("--helpers", "1", "--once") as worker:
+    with running("--helpers", "1", "--retry-after", "10ms", "--once") as worker:
         assert worker.wait(PATIENCE) == 3
 
     for scene, tries in [("leaves_daemon", 3), ("leaves_child", 3), ("fallback", 1)]:

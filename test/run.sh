@@ -43,7 +43,7 @@ send old 01 '["..", ".."]'
 send hazy 02 '["..", ".."]'
 send chatty 03 '["..", ".."]'
 code=0
-"$PROGRAM" m --helper ./helper --tile-size 2 --once 2> log || code=$?
+"$PROGRAM" m --helper ./helper --tile-size 2 --retry-after 10ms --once 2> log || code=$?
 test $code = 3
 expect_text log '"chatty" on tile 0_0: the helper failed: it printed too much'
 expect_text m/tiles/0_0.json '"sources":[{"scene":"old",'
