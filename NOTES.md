@@ -14,7 +14,8 @@
    than were asked for.
 5. A crash or a power failure loses no scene, and never leaves a tile half written.
 6. The worker never replaces a scene's file, and only removes an exact copy of one in done/.
-7. In one run, no piece is tried again before its wait is over.
+7. In one run, no piece is tried again before its wait is over, and "try later" never sends a scene
+   to failed/.
 
 ## Other rules
 - A tile names each cell's source, and holds no pixels. Helpers keep the corrected imagery, and a
@@ -35,6 +36,9 @@
   is never looked at.
 - A helper fails if it exits with an error, times out, leaves a process running or prints anything
   but the mask. A restart resets the count of tries.
+- A helper that exits with 75 by itself hasn't failed, whatever it printed or left running. One that
+  prints more than a mask has a second to exit, and is then stopped. Once it's been stopped for that
+  or for its time limit, it has failed, even if it then exits with 75.
 - A piece that waits for its next try holds back only worse pieces. One that promises just as much
   goes ahead, and the first to be corrected keeps the cells.
 - Time limits and the SIGKILL are checked between one file and the next. They can be late by the

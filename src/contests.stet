@@ -15,7 +15,11 @@ pub data Entrant {
 }
 
 // How a helper ended.
-pub type Outcome = corrected(Mask) | stopped | failed(retry_at: MonotonicTime)
+pub type Outcome =
+  | corrected(Mask)
+  | stopped
+  | failed(retry_at: MonotonicTime)
+  | try_later(retry_at: MonotonicTime)
 
 // What became of its piece. A delayed piece is kept too, but has to wait for its next try.
 pub type Fate = merged(replaced: Size) | kept | delayed | given_up
@@ -62,13 +66,15 @@ spec fn is_delayed(was: Entrant, now: Entrant?, failures: Int, retry_at: Monoton
 }
 
 // What the end of a helper does to its own piece. A cancel costs it no try and no delay, however
-// the helper then ends. Its first and second failures delay it. The 3 is the README's, and is
-// written out so that a slip in `max_tries` can't change the claim too.
+// the helper then ends. Its first and second failures delay it, and so does "try later", which
+// costs it no try. The 3 is the README's, and is written out so that a slip in `max_tries` can't
+// change the claim too.
 pub spec fn is_due(was: Entrant, outcome: Outcome, fate: Fate, now: Entrant?) -> Bool {
   match outcome {
     :corrected(_) => fate is :merged(_) and now is none
     _ if outcome is :stopped or was.stage is :stopping =>
       fate is :kept and is_kept(was, now) and now?.stage == :waiting
+    :try_later(retry_at) => fate is :delayed and is_delayed(was, now, was.failures, retry_at)
     :failed(retry_at) if was.failures + 1 < 3 =>
       fate is :delayed and is_delayed(was, now, was.failures + 1, retry_at)
     else => fate is :given_up and now is none
@@ -207,7 +213,11 @@ pub fn Contest.finish(edit self, scene: Str, outcome: Outcome) -> Fate {
   fate: Fate = match outcome {
     :corrected(found) => :merged(@tile.merge(entrant.piece.source, found))
     :stopped => :kept
-    :failed(_) if was_canceled => :kept
+    :failed(_) | :try_later(_) if was_canceled => :kept
+    :try_later(retry_at) => {
+      entrant.retry_at = retry_at
+      :delayed
+    }
     :failed(retry_at) => {
       entrant.failures += 1
       entrant.retry_at = retry_at

@@ -10,8 +10,12 @@ import ./schedule { Job }
 // How long a helper has to clean up, between SIGTERM and SIGKILL.
 pub const grace = 3s
 
+// A helper may say why it's about to exit with 75, at greater length than a small mask. So one that
+// has printed too much gets this long to exit by itself.
+const last_words = 1s
+
 // What a helper printed if it succeeded, or else why there's no answer.
-pub type Ending = printed(List<u8>) | stopped | failed(Text)
+pub type Ending = printed(List<u8>) | stopped | try_later | failed(Text)
 
 // The program didn't start, which is no fault of any scene's.
 pub data CannotRun { reason: LogLine }
@@ -20,7 +24,7 @@ pub CannotRun is Shown {
   fn text(self) -> LogLine { "the helper can't be run: {@reason}" }
 }
 
-type Output { max_bytes: Int, bytes: List<u8> = [] }
+type Output { max_bytes: Int, deadline: MonotonicTime, bytes: List<u8> = [] }
 
 fn Output.is_too_long(self) -> Bool { @bytes.size > @max_bytes }
 
@@ -57,7 +61,10 @@ pub fn Helpers.start(edit self, job: Job, piece: Piece, scene_file: Path) {
   // A helper is free not to read its input, so it doesn't matter if that's closed.
   _ = @processes.send(job, protocol.question(piece))
   @processes.close(job)
-  @outputs[job] = Output { max_bytes: protocol.max_answer_bytes(piece) }
+  @outputs[job] = Output {
+    max_bytes: protocol.max_answer_bytes(piece),
+    deadline: Clock.monotonic() + @time_limit,
+  }
 }
 
 // Asks a helper to stop. It's reported by `next_ending` once it has.
@@ -92,10 +99,15 @@ fn Helpers.collect(edit self, job: Job, bytes: [u8]) {
   edit output = @outputs[job]
   if output.is_too_long() { return }
   output.bytes.extend(bytes)
-  if output.is_too_long() { @processes.stop(job) }
+  if output.is_too_long() {
+    @processes.set_time_limit(job, min(last_words, output.deadline - Clock.monotonic()))
+  }
 }
 
 fn ending_of(run: exec.RunResult, take output: Output) -> Ending {
+  claim (succeeds and result is :try_later) == (run.status is :exited(75))
+
+  if run.status is :exited(75) { return :try_later }
   if output.is_too_long() { return :failed("it printed too much") }
   match run.status {
     :exited(0) if run.complete => :printed(output.bytes)

@@ -162,6 +162,64 @@ test "a piece is tried again as soon as its wait is over, and the log says how l
   })
 }
 
+// Has the next helpers for a scene run these steps, and exit with these codes.
+fn exit_with(name: Str, codes: [Int], steps: [exec.ScriptStep] = []) {
+  for code in codes {
+    script = exec.Script { code, steps: copy steps }
+    Exec.register_once("correct", script, ["./m/working/{name}.json"])
+  }
+}
+
+test "exiting with 75 costs a wait but no try, even if the helper prints why" {
+  with_machine(() => {
+    message = each("", "the storage is down\n")
+    exit_with("a", [1, 75, 75, 1, 75, 75], [:read_to_end, :stdout(message), :sleep(500ms)])
+    send("a", scene(1, ".. .."))
+    began = Clock.monotonic()
+    expect drain("--retry-after 1m").count("waits 60s") == 6 and tile() == "AAAA"
+    expect 6m < Clock.monotonic() - began < 7m
+  })
+}
+
+test "a helper that prints too much is stopped a second later, or at its time limit" {
+  with_machine(() => {
+    (timeout, stopped_at) = each((10m, 3s), (2.4s, 2.4s))
+    exit_with("a", [75], [:read_to_end, :sleep(2s), :stdout("the storage is down\n"), :sleep(1h)])
+    send("a", scene(1, ".. ..", seconds: 1))
+    log = drain_while(0s, "--timeout {timeout} --retry-after 1s", () => {
+      while Exec.calls.is_empty() { wait(10ms) }
+      wait(stopped_at - 200ms)
+      expect not Exec.signals.has(:term)
+      wait(400ms)
+      expect Exec.signals.has(:term)
+    })
+
+    expect log.count("it printed too much") == 1
+  })
+}
+
+test "a canceled helper causes no wait, and what it prints doesn't put off its SIGKILL" {
+  with_machine(() => {
+    steps: List<exec.ScriptStep> = [
+      :read_to_end,
+      :sleep(8s),
+      :stdout("cleaning up\n"),
+      :sleep(each(0s, 1h)),
+    ]
+    script = exec.Script { code: each(1, 75), ignores_signals: true, steps }
+    Exec.register_once("correct", script, ["./m/working/a.json"])
+    send("a", scene(1, ".. .."))
+    began = Clock.monotonic()
+    log = drain_while(5.25s, "--helpers 1", () => {
+      send("b", scene(2, ".. ..", truth: "#. .."))
+      wait(3.6s)
+      expect Exec.calls.size == 2
+    })
+
+    expect not log.contains("waits") and Clock.monotonic() - began < 1m and tile() == "ABBB"
+  })
+}
+
 test "a signal stops a worker that's sitting out a wait, and a restart forgets the wait" {
   with_machine(() => {
     send("a", scene(1, ".. .."))

@@ -1,6 +1,6 @@
-// Plays random nights against the schedule, with masks that lie, helpers that finish in any order
-// or fail, and restarts. The checks are written from the spec, and use none of the program's
-// comparisons.
+// Plays random nights against the schedule, with masks that lie, helpers that finish in any order,
+// fail or say to try later, and restarts. The checks are written from the spec, and use none of the
+// program's comparisons.
 import random
 import ./cells { Cell, Mask, Sky }
 import ./contests { Outcome }
@@ -18,7 +18,13 @@ type Helpers = Int where 1 <= it <= 3
 data Scene { day: Day, rough: [Sky?; 8], truth: [Sky?; 8] }
 
 // The number picks one of the running helpers. A power cut may lose the receipts.
-type Step = arrive(Scene) | answer(u8) | crash(u8) | tick | restart(keeps_receipts: Bool)
+type Step =
+  | arrive(Scene)
+  | answer(u8)
+  | crash(u8)
+  | put_off(u8)
+  | tick
+  | restart(keeps_receipts: Bool)
 
 // The worker may take several steps before it next reviews the schedule.
 data Turn { step: Step, is_dispatch_put_off: Bool }
@@ -84,21 +90,24 @@ fn Night.answer(self, job: Job) -> Mask {
     else panic("it's a mask of the window")
 }
 
+type End = answer | crash | put_off
+
 // A canceled helper that's asked to answer does so, as if it had finished just in time. Otherwise
-// it stops, or if `pick` is odd, fails as it does so.
-fn Night.end(edit self, pick: Int, answers: Bool) {
+// it stops, or if `pick` is odd, exits with an error as it does so.
+fn Night.end(edit self, pick: Int, end: End) {
   if @running.is_empty() { return }
   job = @running.remove(pick % @running.size)
   was_canceled = @canceled.swap_remove(job)
   retry_at = samples.minute(@minute + retry_after)
-  var outcome: Outcome = if was_canceled and pick % 2 == 0 { :stopped } else { :failed(retry_at) }
-  if answers { outcome = :corrected(@answer(job)) }
-
-  if not answers and not was_canceled {
-    @failures.increment(job)
-    @delayed_at[job] = @minute
+  outcome: Outcome = match end {
+    :answer => :corrected(@answer(job))
+    _ if was_canceled and pick % 2 == 0 => :stopped
+    :crash => :failed(retry_at)
+    :put_off => :try_later(retry_at)
   }
 
+  if end is :crash and not was_canceled { @failures.increment(job) }
+  if end is not :answer and not was_canceled { @delayed_at[job] = @minute }
   fate = @schedule.finish(job, outcome)
   expect (fate is :given_up) == (@failures.get(job) == 3)
   if fate is :merged(replaced) {
@@ -162,8 +171,9 @@ fn play(helpers: Helpers, turns: [Turn]) {
   for turn in turns {
     match turn.step {
       :arrive(scene) => night.arrive(scene)
-      :answer(pick) => night.end(pick, answers: true)
-      :crash(pick) => night.end(pick, answers: false)
+      :answer(pick) => night.end(pick, :answer)
+      :crash(pick) => night.end(pick, :crash)
+      :put_off(pick) => night.end(pick, :put_off)
       :tick => night.minute += 1
       :restart(keeps_receipts) => night.restart(keeps_receipts)
     }
@@ -174,7 +184,7 @@ fn play(helpers: Helpers, turns: [Turn]) {
   night.dispatch()
   loop {
     if night.running.first() is some(job) {
-      night.end(0, answers: not night.canceled.has(job))
+      night.end(0, if night.canceled.has(job) { :crash } else { :answer })
     } else if night.delayed_at.any((job, _) => night.is_delayed(job)) {
       night.minute += 1
     } else {
@@ -210,8 +220,8 @@ test "so does a long night, in which most rough masks are nearly right" (
 ) {
   var rng = random.new(seed), turns = List<Turn>()
   skies: [Sky?] = [:clear, :clear, :clear, :cloudy, none]
-  for _ in 0..80 {
-    step: Step = match rng.below(26) {
+  for _ in 0..90 {
+    step: Step = match rng.below(29) {
       0..=4 => {
         var scene = Scene { day: rng.below(5), rough: [none; 8], truth: [none; 8] }
         for at in 0..8 {
@@ -227,7 +237,8 @@ test "so does a long night, in which most rough masks are nearly right" (
       }
       5..=10 => :answer(u8(rng.below(6)))
       11..=18 => :crash(u8(rng.below(6)))
-      19..=24 => :tick
+      19..=20 => :put_off(u8(rng.below(6)))
+      21..=27 => :tick
       else => :restart(rng.below(2) == 0)
     }
 

@@ -174,6 +174,11 @@ pub fn Schedule.finish(edit self, job: Job, outcome: Outcome) -> Fate {
     and contests.is_only_changed_by(entrant.piece, (old self).shown(job.place), @shown(job.place))
     and contests.is_due(entrant, outcome, result, @entrant(job))
 
+  // Only a failure can mark a scene for failed/.
+  claim outcome is :failed(_) or every scene, progress in @scenes {
+    (old @scenes).get(scene)?.has_failed == progress.has_failed
+  }
+
   // Only an answer changes the tile, and it's merged in just as it was given.
   claim outcome is :corrected(_) or @shown(job.place) == (old self).shown(job.place)
   claim if outcome is :corrected(found) and (old self).entrant(job) is some(entrant) {

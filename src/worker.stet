@@ -234,9 +234,11 @@ fn Worker.outcome_of(self, job: Job, ending: Ending) -> Outcome {
   }
 
   // A delay is the whole of --retry-after, counted from when the helper is known to have ended.
-  claim if result is :failed(retry_at) {
+  claim if result is :failed(retry_at) | :try_later(retry_at) {
     last Clock.monotonic returned now and retry_at == now + @retry_after
   }
+
+  claim (result is :try_later(_)) == (ending is :try_later)
 
   match ending {
     :printed(output) => {
@@ -247,6 +249,10 @@ fn Worker.outcome_of(self, job: Job, ending: Ending) -> Outcome {
       log(job, "the helper failed: it didn't print a mask of the window")
     }
     :failed(reason) => log(job, "the helper failed: {reason}")
+    :try_later => {
+      log(job, "the helper said to try later")
+      return :try_later(Clock.monotonic() + @retry_after)
+    }
     :stopped => return :stopped
   }
 
