@@ -1,5 +1,5 @@
 // mosaic FOLDER --helper PROGRAM [--helpers N] [--timeout DURATION] [--retry-after DURATION]
-//   [--tile-size N] [--once]
+//   [--max-cells N] [--tile-size N] [--once]
 import cli
 import exec
 import io
@@ -29,12 +29,13 @@ claim never uses exec.start except [worker.run]
 // Keeps the tiles in FOLDER/tiles fresh from the scenes that arrive in FOLDER/inbox.
 data Options {
   top: cli.File,
-  helper: cli.Setting,           // the program that corrects one piece of a scene
+  helper: cli.Setting,  // the program that corrects one piece of a scene
   max_helpers: HelperCount = 4,  // how many pieces to correct at once
-  timeout: Period = 10m,         // the time limit for each piece
-  retry_after: Period = 5m,      // how long a piece waits for its next try
-  tile_size: TileSize?,          // the cells along a tile's side, which is 64 for a new folder
-  once: Bool,                    // exit when there's nothing left to do
+  timeout: Period = 10m,  // the time limit for each piece
+  retry_after: Period = 5m,  // how long a piece waits for its next try
+  max_cells: CellLimit = 150_000_000,  // how many cells' worth of scenes to take up at once
+  tile_size: TileSize?,  // the cells along a tile's side, which is 64 for a new folder
+  once: Bool,  // exit when there's nothing left to do
 }
 
 Options is cli.Cli {
@@ -43,8 +44,10 @@ Options is cli.Cli {
   max_helpers as "--helpers N"
   timeout as "--timeout DURATION"
   retry_after as "--retry-after DURATION"
+  max_cells as "--max-cells N"
 }
 
+type CellLimit = Int where it >= 1
 type Period = Duration where it > 0s, "must be more than 0s"
 
 fn serve(options: Options) -> u8 {

@@ -265,6 +265,59 @@ test "no outage of under ten minutes fails a scene, or leaves a cell stale" (
   })
 }
 
+// A clear rectangle. Each is put on tiles of its own.
+data Patch { x: Column, y: Column, width: Few, height: Few, day: Day, is_left_in_working: Bool }
+
+fn Patch.cells(self) -> Int {
+  var touched = Set<(Int, Int)>()
+  for x in @x..@x + @width {
+    for y in @y..@y + @height { touched.add((x / 2, y / 2)) }
+  }
+
+  touched.size * 4
+}
+
+type Room = Int where 1 <= it <= 60
+
+// Every helper takes a minute, so the scenes are done in rounds. Each round has to be the longest
+// run from the front of the line that fits.
+test "scenes are taken up newest first, as many at a time as --max-cells has room for" (
+  room: Room,
+  patches: [Patch; 5],
+) {
+  set_time_limit(120s)
+  with_machine(() => {
+    var line = List<Int>()
+    for i, patch in patches {
+      rough = (".".repeat(patch.width) + " ").repeat(patch.height)
+      sent = Scene { ..scene(patch.day, rough, seconds: 60), x: patch.x, y: patch.y + i * 10 }
+      tray = if patch.is_left_in_working { "working" } else { "inbox" }
+      write_file("m/{tray}/{i}.json", json.encode(sent))
+      if patch.cells() <= room { line.push(i) }
+    }
+
+    line.sort_by(i => (-patches[i].day, i))
+    process = start_command("{command} --once --helpers 99 --max-cells {room}")
+    wait(30s)
+    var next = 0
+    while next < line.size {
+      var used = 0
+      while next < line.size and used + patches[line[next]].cells() <= room {
+        used += patches[line[next]].cells()
+        next += 1
+      }
+
+      wait(1m)
+      for at, i in line {
+        expect trays_of("{i}") == if at < next { "done" } else { "working" }
+      }
+    }
+
+    expect process.wait_for_exit(1s) == if line.size == patches.size { 0 } else { 3 }
+    for i, _ in patches { expect line.has(i) or trays_of("{i}") == "rejected" }
+  })
+}
+
 // Runs the worker to its end, and does `meanwhile` after it has run for `delay`.
 fn drain_while(delay: Duration, more: Str, exit_code: Int = 0, meanwhile: concurrent fn()) -> Text {
   (log, _) = tasks.all(
@@ -733,6 +786,7 @@ test "a bad command line exits with 2" {
         "m --helper h --helpers 0",
         "m --helper h --tile-size 0",
         "m --helper h --retry-after 0s",
+        "m --helper h --max-cells 0",
       )
     ).exit_code == 2
   })
