@@ -1,9 +1,7 @@
 # Notes
 
 ## Open questions
-- **How large can a backlog be?** There's no limit, but for 1 GiB a file. All of it is held in
-  memory, so one that doesn't fit ends the worker, and does again at each start until scenes are
-  taken out of working/. The alternative is a budget, beyond which scenes wait in the inbox.
+None.
 
 ## Rules that must always hold
 1. A clear cell is never replaced by a cloudy one or by an older clear one, whichever helper
@@ -16,6 +14,8 @@
 6. The worker never replaces a scene's file, and only removes an exact copy of one in done/.
 7. In one run, no piece is tried again before its wait is over, and "try later" never sends a scene
    to failed/.
+8. Waiting, for room or for another try, never loses a scene or a fallback, even across a crash.
+9. The scenes taken up never count for more than `--max-cells`.
 
 ## Other rules
 - A tile names each cell's source, and holds no pixels. Helpers keep the corrected imagery, and a
@@ -48,9 +48,12 @@
 - A scene is rejected if it's dated over an hour ahead, since it would hold its cells for good.
 - A scene whose name is in done/ or failed/ is rejected, but an exact copy of one in done/ counts as
   done. Those folders may be cleared out, and their names are then no longer checked.
-- A file is judged once it's in working/, and again at each start. So one that's replaced as it's
-  being taken in counts as its replacement, and a clock that's far behind rejects unfinished scenes.
-- A file whose name is in working/ waits in the inbox until that scene has moved on.
+- A file is judged once it's in working/, when it's taken up, and again at each start. So one that's
+  replaced before it's taken up counts as its replacement. A clock that's far behind, or a lower
+  `--max-cells`, can reject unfinished scenes, which start afresh if they're moved back.
+- A scene has arrived, and has a place in the line for room, once the worker has seen it in the inbox.
+- A file whose name is in working/ waits in the inbox until that scene has moved on, even if that
+  one is waiting for room.
 - The inbox is read twice a second. Only regular files that end in .json count. One that doesn't
   parse is rejected once it has stayed the same for 10 seconds.
 - A folder belongs to one machine, and only one worker can use it at a time. On NFS or SMB the lock

@@ -1,9 +1,10 @@
 // Decides when to take a file from the inbox, and then what to do with it.
 import io
+import ./backlog { Arrival, CellLimit }
 import ./folder { Folder }
 import ./scenes { Scene }
 
-pub type Verdict = accept(Scene) | repeat | reject(Text)
+pub type Verdict = accept(Scene, Arrival) | repeat | reject(Text)
 
 // A file that doesn't parse may still be being written. It's left in the inbox until it has stayed
 // the same for this long.
@@ -36,7 +37,14 @@ pub fn Intake.is_ready(edit self, home: Folder, name: Str, stat: io.Stat) -> Boo
 }
 
 // A file is only judged once it's in working/, since a sender may replace it until then.
-pub fn judge(home: Folder, name: Str) -> Verdict {
+pub fn judge(home: Folder, name: Str, max_cells: CellLimit) -> Verdict {
+  claim if succeeds and result is :accept(scene, arrival) {
+    arrival.name == name
+      and arrival.captured == scene.captured
+      and arrival.cells == scene.cell_count(home.tile_size)
+      and arrival.cells <= max_cells
+  }
+
   contents = home.read_scene(:working, name) catch e {
     if e.reason is :missing | :changed | :denied { return :reject("it can't be read") }
     if e.reason is :too_large { return :reject("it has over 1 GiB") }
@@ -51,7 +59,13 @@ pub fn judge(home: Folder, name: Str) -> Verdict {
   // Tiles name their sources, so a name mustn't stand for two scenes.
   if home.has(:done, name) or home.has(:failed, name) { return :reject(name_is_taken) }
   if scene.is_from_future(Clock.now()) { return :reject("its capture time is in the future") }
-  :accept(scene)
+
+  arrival = Arrival { name, captured: scene.captured, cells: scene.cell_count(home.tile_size) }
+  if arrival.cells > max_cells {
+    return :reject("it counts for {arrival.cells} cells, and --max-cells is {max_cells}")
+  }
+
+  :accept(scene, arrival)
 }
 
 pub const name_is_taken = "an earlier scene has this name"

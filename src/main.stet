@@ -4,6 +4,7 @@ import cli
 import exec
 import io
 import sockets
+import ./backlog { CellLimit }
 import ./folder { Folder }
 import ./helpers { Helpers }
 import ./schedule { HelperCount }
@@ -47,14 +48,18 @@ Options is cli.Cli {
   max_cells as "--max-cells N"
 }
 
-type CellLimit = Int where it >= 1
 type Period = Duration where it > 0s, "must be more than 0s"
 
 fn serve(options: Options) -> u8 {
   home = Folder.open(options.top.path(), options.tile_size)
   pool = Helpers.new(options.helper, options.timeout)
   until: worker.Until = if options.once { :idle } else { :canceled }
-  limits = worker.Limits { max_helpers: options.max_helpers, retry_after: options.retry_after }
+  limits = worker.Limits {
+    max_helpers: options.max_helpers,
+    retry_after: options.retry_after,
+    max_cells: options.max_cells,
+  }
+
   set_aside = worker.run(home, pool, limits, until)
   if set_aside == 0 { return 0 }
   io.report(3, "mosaic: scenes that failed or were rejected: {set_aside}")

@@ -114,7 +114,7 @@ test "a later run spends no helper on a scene that wouldn't improve the tile" {
     _ = drain()
     send("a", scene(1, ".. .#"))
     send("c", scene(3, "## ##"))
-    expect drain().lines() == [`"a": done`, `"c": done`] and tile() == "BBBb"
+    expect drain().lines() == [`"c": done`, `"a": done`] and tile() == "BBBb"
   })
 }
 
@@ -448,6 +448,75 @@ test "whatever the worker is busy with, a helper is stopped and killed within a 
   })
 }
 
+test "a scene that waits for room cancels nothing, and a fallback that waits isn't lost" {
+  with_machine(() => {
+    send("a", scene(1, ".. .."))
+    send("b", scene(2, ".. ..", truth: "#. .."))
+    log = drain_while(5s, "--max-cells 4", () => send("c", scene(3, ".. ..", truth: "## ..")))
+    expect not log.contains("overtaken") and tile() == "ABCC"
+  })
+}
+
+test "bad files, repeats and scenes that could never fit don't wait for room" {
+  with_machine(() => {
+    write_file("m/done/copy.json", json.encode(scene(1, "... ...")))
+    send("a", scene(3, ".. ..", seconds: 60))
+    send("b", scene(2, ".. .."))
+    log = drain_while(5s, "--max-cells 7", exit_code: 3, () => {
+      send("copy", scene(1, "... ..."))
+      send("ragged", scene(1, ".. ."))
+      send("wide", Scene { ..scene(1, ".."), x: 5 })
+      wait(15s)
+      expect trays_of("copy") == "done" and trays_of("b") == "working"
+      expect trays_of("ragged") == "rejected" and trays_of("wide") == "rejected"
+    })
+
+    expect log.contains(`"wide": rejected: it counts for 8 cells, and --max-cells is 7`)
+  })
+}
+
+test "a scene that waits for room keeps its name, and its progress from an earlier run" {
+  with_machine(() => {
+    send("a", scene(1, ".... ...#", truth: "#... ...#"))
+    process = start_command("{command} --helpers 1")
+    wait(15s)
+    process.signal(:kill)
+    expect process.wait_for_exit(5s) == 137 and tile("0_0") == "aAAA"
+
+    send("b", Scene { ..scene(2, ".."), x: 4 })
+    log = drain_while(5s, "--max-cells 8", exit_code: 3, () => {
+      expect Exec.calls.size == 3
+      send("a", scene(3, ".. .."))
+      wait(1s)
+      expect trays_of("a") == "inbox working"
+    })
+
+    expect not log.contains(`"a" on tile 0_0`) and tile("1_0") == "AAAa" and has_day("done/a", 1)
+  })
+}
+
+test "a file that changes as it waits for room is judged afresh" {
+  with_machine(() => {
+    change = each("removed", "damaged", "larger")
+    send("a", scene(3, ".. .."))
+    send("b", Scene { ..scene(2, ".. .."), x: 2 })
+    send("c", Scene { ..scene(1, ".. .."), x: 6 })
+    send("long", Scene { ..scene(4, ".. ..", seconds: 60), y: 2 })
+    _ = drain_while(5s, "--max-cells 8", exit_code: if change == "damaged" { 3 } else { 0 }, () => {
+      match change {
+        "removed" => remove_file("m/working/b.json")
+        "damaged" => write_file("m/working/b.json", "torn")
+        else => write_file("m/working/b.json", json.encode(Scene { ..scene(2, "...."), x: 2 }))
+      }
+
+      wait(30s)
+      expect tile("1_0") == "----" and (trays_of("c") == "done") == (change != "larger")
+    })
+
+    expect trays_of("c") == "done" and (tile("2_0") == "BB--") == (change == "larger")
+  })
+}
+
 test "a bad scene is rejected, and holds up no other" {
   with_machine(() => {
     send("a", scene(1, ".. .."))
@@ -698,7 +767,9 @@ test "whatever fails, no scene is lost and the next run ends with the same tiles
   with_machine(() => {
     send("a", scene(1, "... ...", seconds: 1))
     send("b", scene(2, "... ...", truth: "#.. ...", seconds: 1))
-    _ = simulate(() => run_command("{command} --once"))
+    limits = each("", "--max-cells 8 --retry-after 1s")
+    if not limits.is_empty() { exit_with("b", [75]) }
+    _ = simulate(() => run_command("{command} --once {limits}"))
     expect tile("0_0") is "----" | "bBBB" | "AAAA" | "ABBB"
 
     // A tile may only be missing while the scene that fills it isn't done.

@@ -32,6 +32,15 @@ pub fn parse(contents: [u8]) -> Scene {
 // A scene with a wrong date in the future would hold its cells against every real one.
 pub fn Scene.is_from_future(self, now: Moment) -> Bool { @captured > now + clock_leeway }
 
+// The area of all the tiles that the mask's rectangle touches.
+pub fn Scene.cell_count(self, size: TileSize) -> Size {
+  tiles_touched(@x, @mask[0].size, size) * tiles_touched(@y, @mask.size, size) * size * size
+}
+
+fn tiles_touched(start: Int, length: Size, size: TileSize) -> Int {
+  (start + length - 1) / size - start / size + 1
+}
+
 // The mark that the scene has for a cell of the grid. It's "-" beyond the scene's edges.
 spec fn Scene.mark_at(self, x: Int, y: Int) -> u8 {
   if 0 <= y - @y < @mask.size and 0 <= x - @x < @mask[y - @y].size {
@@ -57,10 +66,18 @@ pub fn Scene.cut(self, name: Str, size: TileSize) -> List<Piece> {
       and @is_shown_by(piece.rough, piece.place.column * size, piece.place.row * size, size)
   }
 
+  // The pieces' tiles have no more cells than the scene counts for.
+  claim result.size * size * size <= @cell_count(size)
+
   source = Frozen.of(Source { scene: name, captured: @captured })
   var found = List<Piece>()
-  for (y, height) in spans(@y, @mask.size, size) {
-    for (x, width) in spans(@x, @mask[0].size, size) {
+  columns = spans(@x, @mask[0].size, size)
+  for down, (y, height) in spans(@y, @mask.size, size) {
+    invariant found.size <= down * columns.size
+
+    for across, (x, width) in columns {
+      invariant found.size <= down * columns.size + across
+
       window = Window { x, y, width, height }
       rough = @mask_of_tile(window, size)
       if rough.all(sky => sky is none) { continue }
@@ -76,10 +93,14 @@ pub fn Scene.cut(self, name: Str, size: TileSize) -> List<Piece> {
 fn spans(start: Int, length: Size, size: TileSize) -> List<(Int, Size)> {
   require start >= 0
   claim every (first, count) in result { first >= 0 and first % size + count <= size }
+  claim length == 0 or result.size == tiles_touched(start, length, size)
 
   end = start + length
   var parts = List<(Int, Size)>(), from = start
   while from < end {
+    invariant length == 0
+      or parts.size == (if from < end { from / size } else { (end - 1) / size + 1 }) - start / size
+
     to = min(end, (from / size + 1) * size)
     parts.push((from, to - from))
     from = to

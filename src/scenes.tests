@@ -40,6 +40,12 @@ test "each cell of the footprint lands in its own place, once" (
   expect landed.sorted_by(cell => (cell.0, cell.1)) == given
 }
 
+test "a scene counts for every tile that its rectangle touches, even outside its footprint" {
+  expect parse(file(1, 3, `[".--", "---"]`)).cell_count(2) == 16
+  expect parse(file(2, 2, `["..", ".."]`)).cell_count(2) == 4
+  expect parse(file(4294967295, 4294967295, `[".."]`)).cell_count(1024) == 2 * 1024 * 1024
+}
+
 test "a bad mask or position is refused" {
   expect parse(file(0, 0, each(`[]`, `[""]`, `["..", "."]`, `[".x"]`, `["é"]`))) fails Invalid {
     ..,

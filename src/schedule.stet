@@ -111,9 +111,6 @@ pub fn Schedule.new(max_helpers: HelperCount) -> Schedule { Schedule { max_helpe
 pub fn Schedule.is_idle(self) -> Bool { @contests.is_empty() }
 pub fn Schedule.tile(self, place: Place) -> read Tile { @contests[place].tile }
 
-// A scene is held until a review has reported it as settled, since its file only moves on then.
-pub fn Schedule.has(self, scene: Str) -> Bool { @scenes.has(scene) }
-
 pub fn Schedule.piece(self, job: Job) -> read Piece {
   @contests[job.place].entrants[job.scene].piece
 }

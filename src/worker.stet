@@ -1,6 +1,7 @@
 // The event loop. It takes in scenes, keeps the helpers busy, and publishes what they find.
 import system
 import tasks
+import ./backlog { Arrival, Backlog, CellLimit }
 import ./contests { Outcome }
 import ./folder { Folder, Tray }
 import ./helpers { Ending, Helpers }
@@ -16,6 +17,7 @@ const inbox_interval = 500ms
 type Worker {
   home: Folder,
   intake: Intake,
+  backlog: Backlog,
   helpers: Helpers,
   schedule: Schedule,
   retry_after: Duration,
@@ -24,7 +26,7 @@ type Worker {
 
 pub type Until = canceled | idle
 
-pub data Limits { max_helpers: HelperCount, retry_after: Duration }
+pub data Limits { max_helpers: HelperCount, retry_after: Duration, max_cells: CellLimit }
 
 // However it ends, it stops the helpers first. Their scenes stay in working/ for the next run.
 // Returns how many scenes failed or were rejected.
@@ -34,7 +36,9 @@ pub fn run(take home: Folder, take pool: Helpers, limits: Limits, until: Until) 
   claim never uses Folder.publish except [Worker.finish]
   claim never uses Folder.add_receipt except [Worker.finish]
   claim never uses Schedule.add except [Worker.enter]
-  claim never uses Folder.remove_copy except [Worker.take_up]
+  claim never uses Worker.enter except [Worker.take_up]
+  claim never uses Backlog.release except [Worker.take_up, Worker.dispatch]
+  claim never uses Folder.remove_copy except [Worker.line_up]
   claim never uses Helpers.start except [Worker.dispatch]
   claim never uses Schedule.advance except [Worker.dispatch]
 
@@ -44,6 +48,7 @@ pub fn run(take home: Folder, take pool: Helpers, limits: Limits, until: Until) 
   var worker = Worker {
     home,
     intake: Intake.new(),
+    backlog: Backlog.new(limits.max_cells),
     helpers: pool,
     schedule: Schedule.new(limits.max_helpers),
     retry_after: limits.retry_after,
@@ -61,7 +66,7 @@ pub fn run(take home: Folder, take pool: Helpers, limits: Limits, until: Until) 
 }
 
 fn Worker.work(edit self, until: Until) {
-  for (name, _) in @home.scenes(:working) { @take_up(name) }
+  for (name, _) in @home.scenes(:working) { @line_up(name) }
   var next_listing = Clock.monotonic()
   while not tasks.is_canceled() {
     var is_inbox_empty = false
@@ -70,9 +75,15 @@ fn Worker.work(edit self, until: Until) {
       next_listing = Clock.monotonic() + inbox_interval
     }
 
+    while @backlog.take_next() is some(arrival) {
+      @take_up(arrival)
+      @helpers.tend()
+    }
+
     @dispatch()
-    if until is :idle and is_inbox_empty and @schedule.is_idle() { return }
-    @helpers.wait(min(next_listing, @schedule.next_alarm()) - Clock.monotonic())
+    if until is :idle and is_inbox_empty and @backlog.is_empty() { return }
+    next_chore = min(next_listing, @schedule.next_alarm())
+    @helpers.wait(if @backlog.has_next() { 0s } else { next_chore - Clock.monotonic() })
     while @helpers.next_ending() is some((job, ending)) {
       @finish(job, ending)
       @helpers.tend()
@@ -87,13 +98,13 @@ fn Worker.take_arrivals(edit self) -> Bool {
     @helpers.tend()
 
     // A second file of the same name has to wait until the first is settled.
-    if @schedule.has(name) or not @intake.is_ready(@home, name, stat) {
+    if @backlog.has(name) or not @intake.is_ready(@home, name, stat) {
       took_all = false
     } else if @home.has(:working, name) {
       // Someone else has put one there, which the next start will take up.
       @reject(name, :inbox, intake.name_is_taken)
     } else if @home.move(name, :inbox, :working) {
-      @take_up(name)
+      @line_up(name)
     }
   }
 
@@ -101,26 +112,47 @@ fn Worker.take_arrivals(edit self) -> Bool {
 }
 
 // Deals with a file in working/, which has just arrived or was left by an earlier run.
-fn Worker.take_up(edit self, name: Str) {
+fn Worker.line_up(edit self, name: Str) {
   // A scene's file is only removed once it has been found to be a copy of one in done/.
   claim before Folder.remove_copy(_, removed) {
     removed == name and last Folder.has_done(_, compared, _) returned true and compared == name
   }
 
-  match intake.judge(@home, name) {
-    :accept(scene) => {
-      var cut = List<Piece>()
-      for piece in scene.cut(name, @home.tile_size) {
-        if not @home.has_receipt(name, piece.place) { cut.push(piece) }
-      }
-
-      @enter(name, cut)
-    }
+  match intake.judge(@home, name, @backlog.max_cells) {
+    :accept(_, arrival) => @backlog.add(arrival)
     :repeat => {
       @home.remove_copy(name)
       Log.line("{name}: already done")
     }
     :reject(reason) => @reject(name, :working, reason)
+  }
+}
+
+// Reads a scene again, now that the backlog has given it room. If its file has changed or gone
+// meanwhile, it has to line up afresh.
+fn Worker.take_up(edit self, arrival: Arrival) {
+  proved require @backlog.counts.get(arrival.name) == arrival.cells
+
+  // A scene's pieces only enter the schedule if their tiles fit in the room that it was given.
+  claim before Worker.enter(worker, entered, cut) {
+    worker.backlog.counts.get(entered) is some(cells)
+      and cut.size * worker.home.tile_size * worker.home.tile_size <= cells
+  }
+
+  // It keeps that room if they do.
+  claim Worker.enter never called or Backlog.release never called
+
+  name = arrival.name
+  if intake.judge(@home, name, @backlog.max_cells) is :accept(scene, found) and found == arrival {
+    var cut = List<Piece>()
+    for piece in scene.cut(name, @home.tile_size) {
+      if not @home.has_receipt(name, piece.place) { cut.push(piece) }
+    }
+
+    @enter(name, cut)
+  } else {
+    @backlog.release(name)
+    @line_up(name)
   }
 }
 
@@ -168,6 +200,11 @@ fn Worker.dispatch(edit self) {
       and found.settled.has(Settled { scene, has_failed: to is :failed })
   }
 
+  // It keeps its room until then.
+  claim before Backlog.release(_, scene) {
+    last Folder.move(_, moved, _, _) returned _ and moved == scene
+  }
+
   // The schedule's time is never ahead of the clock, which would cut a delay short.
   claim before Schedule.advance(_, now) { last Clock.monotonic returned time and time == now }
 
@@ -188,6 +225,7 @@ fn Worker.dispatch(edit self) {
     if settled.has_failed { @scenes_set_aside += 1 }
     tray: Tray = if settled.has_failed { :failed } else { :done }
     if @home.move(settled.scene, :working, tray) { Log.line("{settled.scene}: {tray.name}") }
+    @backlog.release(settled.scene)
     @helpers.tend()
   }
 }

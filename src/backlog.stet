@@ -1,0 +1,76 @@
+// The scenes in working/, each of which is taken up or waits in line for room. Only those that are
+// taken up have their pieces and tiles in memory.
+
+pub type CellLimit = Int where it >= 1
+
+// What's remembered of a scene while it waits. `cells` is what it will count for.
+pub data Arrival { name: Text, captured: Moment, cells: Size }
+
+pub fn Arrival.goes_before(self, other: Arrival) -> Bool {
+  @captured > other.captured or (@captured == other.captured and @name < other.name)
+}
+
+pub type Backlog {
+  pub readonly max_cells: CellLimit,
+  line: Heap<Arrival> = Heap(),
+  // What each scene counts for now, which is 0 while it's in line.
+  pub readonly counts: Map<Text, Size> = Map(),
+  total: Int = 0,
+}
+  claim @total == @counts.values().sum() and @total <= @max_cells
+
+  // No scene waits for more room than there will ever be.
+  claim every arrival in @line.items() { arrival.cells <= @max_cells }
+  claim is_heap(@line.items(), Arrival.goes_before)
+
+pub fn Backlog.new(max_cells: CellLimit) -> Backlog { Backlog { max_cells } }
+
+pub fn Backlog.is_empty(self) -> Bool { @counts.is_empty() }
+pub fn Backlog.has(self, scene: Str) -> Bool { @counts.has(scene) }
+
+// Puts a scene in line.
+pub fn Backlog.add(edit self, take arrival: Arrival) {
+  require not @counts.has(arrival.name), arrival.cells <= @max_cells
+
+  claim is_permutation(@line.items(), (old @line).items() + [old arrival])
+  claim every scene, cells in old @counts { @counts.get(scene) == cells }
+
+  @counts[arrival.name] = 0
+  @line.push(arrival, Arrival.goes_before)
+}
+
+// Whether there's room for the first in line.
+pub fn Backlog.has_next(self) -> Bool {
+  // The line never stalls while nothing is taken up.
+  claim result or @line.is_empty() or @total > 0
+
+  @line.peek() is some(first) and first.cells <= @max_cells - @total
+}
+
+// Counts the first in line as taken up, if there's room for it.
+pub fn Backlog.take_next(edit self) -> Arrival? {
+  claim (result is not none) == (old self).has_next()
+  claim if result is some(first) {
+    @counts.get(first.name) == first.cells
+      and is_permutation(@line.items() + [first], (old @line).items())
+      and every other in (old @line).items() { not other.goes_before(first) }
+  } else {
+    identical(self, old self)
+  }
+
+  claim every scene, cells in old @counts { result?.name == scene or @counts.get(scene) == cells }
+
+  if not @has_next() { return none }
+  first = try @line.pop(Arrival.goes_before)
+  if @counts.put(first.name, first.cells) != 0 { panic("a scene is only in line once") }
+  @total += first.cells
+  first
+}
+
+// Forgets a scene that was taken up, which frees its room.
+pub fn Backlog.release(edit self, scene: Str) {
+  claim @line.items() == (old @line).items()
+  claim every other, cells in old @counts { other == scene or @counts.get(other) == cells }
+
+  @total -= @counts.swap_remove(scene) else panic("the scene was taken up")
+}
