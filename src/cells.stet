@@ -7,10 +7,17 @@ pub Sky is Json
 // What a scene shows of each cell of a tile, row by row. It's none outside the scene's footprint.
 pub type Mask = List<Sky?>
 
-// Names a scene. Many cells share one Source.
+// Names a scene.
 pub data Source { scene: Text, captured: Moment }
 
-pub type Cell = empty | filled(Sky, Frozen<Source>)
+pub data View { sky: Sky, source: Frozen<Source> }
+
+// Cells take most of the worker's memory. So each is a single pointer, and many share one View.
+pub type Cell = empty | filled(Frozen<View>)
+
+pub fn Cell.of(sky: Sky, source: Frozen<Source>) -> Cell {
+  :filled(Frozen.of(View { sky, source }))
+}
 
 // How good a view of a cell is, whichever scene it comes from.
 pub type Grade = empty | cloudy(Moment) | clear(Moment)
@@ -24,7 +31,7 @@ pub table grade_of(sky: Sky?, captured: Moment) -> Grade {
 pub fn Cell.grade(self) -> Grade {
   match self {
     :empty => :empty
-    :filled(sky, source) => grade_of(sky, source.captured)
+    :filled(view) => grade_of(view.sky, view.source.captured)
   }
 }
 
@@ -44,9 +51,9 @@ pub fn Grade.improves(self, other: Grade) -> Bool {
 }
 
 // What the cell becomes when a helper reports that `source` saw it under `sky`.
-pub fn Cell.merged(self, sky: Sky?, source: Frozen<Source>) -> Cell {
+pub spec fn Cell.merged(self, sky: Sky?, source: Frozen<Source>) -> Cell {
   if sky is some(seen) and grade_of(seen, source.captured).beats(@grade()) {
-    return :filled(seen, source)
+    return Cell.of(seen, source)
   }
 
   self

@@ -1,6 +1,6 @@
 // A contest is one tile, and the pieces that compete for its cells. A rough mask is only a promise,
 // so a piece stays in the contest until the tile itself has beaten it.
-import ./cells { Cell, Mask }
+import ./cells { Cell, Mask, View }
 import ./pieces { Piece }
 import ./tiles { Tile }
 
@@ -86,8 +86,9 @@ pub spec fn is_beaten(piece: Piece, shown: [Cell]) -> Bool {
   shown.size == piece.rough.size and every i in 0..shown.size {
     match piece.rough[i] {
       none => true
-      some(:cloudy) => shown[i] is :filled(_, _)
-      some(:clear) => shown[i] is :filled(:clear, rival) and rival.captured >= piece.source.captured
+      some(:cloudy) => shown[i] is :filled(_)
+      some(:clear) => shown[i] is :filled(View { sky: :clear, source: rival })
+        and rival.captured >= piece.source.captured
     }
   }
 }
@@ -96,8 +97,8 @@ pub spec fn is_beaten(piece: Piece, shown: [Cell]) -> Bool {
 pub spec fn is_only_changed_by(piece: Piece, was: [Cell], now: [Cell]) -> Bool {
   now.size == was.size and every i in 0..was.size {
     now[i] == was[i]
-      or (now[i] is :filled(_, source)
-        and source == piece.source
+      or (now[i] is :filled(view)
+        and view.source == piece.source
         and piece.rough.get(i) is some(some(_)))
   }
 }

@@ -2,7 +2,7 @@
 // fail or say to try later, and restarts. The checks are written from the spec, and use none of the
 // program's comparisons.
 import random
-import ./cells { Cell, Mask, Sky }
+import ./cells { Cell, Mask, Sky, View }
 import ./contests { Outcome }
 import ./masks
 import ./pieces { Piece }
@@ -49,7 +49,7 @@ type Night {
 fn time_of(day: Day) -> Moment { Moment.epoch() + 24h * day }
 
 fn is_clear_since(cell: Cell, day: Day) -> Bool {
-  cell is :filled(:clear, source) and source.captured >= time_of(day)
+  cell is :filled(View { sky: :clear, source }) and source.captured >= time_of(day)
 }
 
 fn Night.arrive(edit self, scene: Scene) {
@@ -119,11 +119,12 @@ fn Night.end(edit self, pick: Int, end: End) {
 fn Night.publish(edit self, job: Job) {
   first = job.place.column * 4
   for i, cell in @schedule.tile(job.place).cells {
-    if @published[first + i] is :filled(:clear, earlier) {
-      expect cell is :filled(:clear, later) and later.captured >= earlier.captured
+    if @published[first + i] is :filled(View { sky: :clear, source: earlier }) {
+      expect cell is :filled(View { sky: :clear, source: later })
+        and later.captured >= earlier.captured
     }
 
-    if cell is :filled(sky, source) {
+    if cell is :filled(View { sky, source }) {
       scene = @scenes[source.scene]
       expect scene.rough[first + i] is not none and scene.truth[first + i] == sky
       expect source.captured == time_of(scene.day)

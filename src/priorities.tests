@@ -24,7 +24,7 @@ fn promise(entrant: Entrant, at: Int) -> View {
 // The best view of a cell, among the tile's own and those that the counted entrants promise.
 fn best_view(contest: Contest, at: Int, counts: fn(Entrant) -> Bool) -> View {
   var best = View { sky: 0, seconds: 0 }
-  if contest.tile.cells[at] is :filled(sky, source) { best = view_of(sky, source.captured) }
+  if contest.tile.cells[at] is :filled(shown) { best = view_of(shown.sky, shown.source.captured) }
   for _, entrant in contest.entrants {
     if counts(entrant) and promise(entrant, at) > best { best = promise(entrant, at) }
   }

@@ -48,8 +48,8 @@ pub fn picture(shown: [Cell]) -> Text {
   shown
     .map(cell => match cell {
       :empty => copy "-"
-      :filled(:clear, from) => from.scene.upper_ascii()
-      :filled(:cloudy, from) => copy from.scene
+      :filled(view) if view.sky is :clear => view.source.scene.upper_ascii()
+      :filled(view) => copy view.source.scene
     })
     .join("")
 }

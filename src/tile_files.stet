@@ -1,6 +1,6 @@
 // A tile as it's published: a legend of sources, and each cell's position in that legend.
 import json { Json }
-import ./cells { Cell, Sky, Source }
+import ./cells { Cell, Sky, Source, View }
 import ./tiles { Tile, TileSize }
 
 data TileFile { size: TileSize, sources: List<Entry>, cells: List<Size?> }
@@ -13,7 +13,7 @@ pub data Damaged { reason: Text }
 spec fn names(sources: [Entry], position: Size?, cell: Cell) -> Bool {
   match cell {
     :empty => position is none
-    :filled(sky, source) => position is some(at)
+    :filled(View { sky, source }) => position is some(at)
       and at < sources.size
       and sources[at].sky == sky
       and sources[at].scene == source.scene
@@ -33,7 +33,7 @@ fn TileFile.of(tile: Tile, size: TileSize) -> TileFile {
   for cell in tile.cells {
     match cell {
       :empty => positions.push(none)
-      :filled(sky, source) => {
+      :filled(View { sky, source }) => {
         known = sources.find_where(entry => entry.describes(sky, source.value))
         positions.push(known else sources.size)
         if known is none {
@@ -54,7 +54,7 @@ fn TileFile.tile(self) -> Tile {
   }
 
   legend = @sources.map(entry => {
-    Cell.filled(entry.sky, Frozen.of(Source { scene: entry.scene, captured: entry.captured }))
+    Cell.of(entry.sky, Frozen.of(Source { scene: entry.scene, captured: entry.captured }))
   })
 
   var shown = List<Cell>()

@@ -1,5 +1,5 @@
 // A tile is a square of the mosaic. Its cells only change by `merge`.
-import ./cells { Cell, Mask, Source }
+import ./cells { Cell, Mask, Source, View }
 
 // How many cells a tile has along each side.
 pub type TileSize = Int where 1 <= it <= 1024
@@ -13,9 +13,10 @@ pub spec fn never_worse(was: [Cell], now: [Cell]) -> Bool {
   now.size == was.size and every i in 0..was.size {
     match was[i] {
       :empty => true
-      :filled(:cloudy, _) => now[i] is :filled(_, _)
-      :filled(:clear, earlier) =>
-        now[i] is :filled(:clear, later) and later.captured >= earlier.captured
+      :filled(View { sky: :cloudy, .. }) => now[i] is :filled(_)
+      :filled(View { sky: :clear, source: earlier }) => now[i]
+          is :filled(View { sky: :clear, source: later })
+        and later.captured >= earlier.captured
     }
   }
 }
@@ -32,7 +33,7 @@ pub fn Tile.merge(edit self, source: Frozen<Source>, found: Mask) -> Size {
 
   // A cell that changes names this scene, with the sky that the helper found there.
   claim every i in 0..found.size {
-    @cells[i] == (old @cells)[i] or (found[i] is some(sky) and @cells[i] == :filled(sky, source))
+    @cells[i] == (old @cells)[i] or (found[i] is some(sky) and @cells[i] == Cell.of(sky, source))
   }
 
   // The tile is only published if this count isn't 0.
@@ -41,15 +42,18 @@ pub fn Tile.merge(edit self, source: Frozen<Source>, found: Mask) -> Size {
   // No clear view is wasted.
   claim every i in 0..found.size {
     if found[i] is some(:clear) {
-      @cells[i] is :filled(:clear, kept) and kept.captured >= source.captured
+      @cells[i] is :filled(View { sky: :clear, source: kept }) and kept.captured >= source.captured
     }
   }
 
+  clear = Cell.of(:clear, source)
+  cloudy = Cell.of(:cloudy, source)
   var replaced: Size = 0
   for i, sky in found {
-    cell = @cells[i].merged(sky, source)
-    if cell.grade() != @cells[i].grade() { replaced += 1 }
-    @cells[i] = cell
+    if cells.grade_of(sky, source.captured).beats(@cells[i].grade()) {
+      @cells[i] = if sky is some(:clear) { clear } else { cloudy }
+      replaced += 1
+    }
   }
 
   replaced
