@@ -420,6 +420,22 @@ test "a helper's time limit holds while a batch of scenes is taken in" {
   })
 }
 
+test "the work goes on while a batch is taken in, and then the batch's newest goes first" {
+  // A fake's usual delay would outlast the poll of the helpers, which doesn't wait.
+  sim.set_max_delay(0ms)
+  with_machine(() => {
+    send("wide", scene(1, ".".repeat(10), seconds: 1))
+    log = drain_while(0.75s, "--helpers 1 --max-cells 20", () => {
+      set_disk_fault(:slow(100ms))
+      for i in 0..50 { send("empty{i}", scene(1, "-".repeat(10))) }
+      send("last", scene(2, "-".repeat(10)))
+      expect becomes_true(1m, () => trays_of("wide") == "done") and trays_of("last") == "inbox"
+    })
+
+    expect log.lines().filter(line => line.ends_with(": done"))[1] == `"last": done`
+  })
+}
+
 // For some seconds each, the worker takes in scenes, rejects some, files others as done, and
 // publishes tiles. The time limit runs out at each second of that in turn.
 test "whatever the worker is busy with, a helper is stopped and killed within a second of its time" {

@@ -84,10 +84,16 @@ fn Worker.work(edit self, until: Until) {
     if until is :idle and is_inbox_empty and @backlog.is_empty() { return }
     next_chore = min(next_listing, @schedule.next_alarm())
     @helpers.wait(if @backlog.has_next() { 0s } else { next_chore - Clock.monotonic() })
-    while @helpers.next_ending() is some((job, ending)) {
-      @finish(job, ending)
-      @helpers.tend()
-    }
+    @finish_ended()
+  }
+}
+
+fn Worker.finish_ended(edit self) {
+  claim if succeeds { Worker.finish never failed }
+
+  while @helpers.next_ending() is some((job, ending)) {
+    @finish(job, ending)
+    @helpers.tend()
   }
 }
 
@@ -95,10 +101,20 @@ fn Worker.work(edit self, until: Until) {
 fn Worker.take_arrivals(edit self) -> Bool {
   var took_all = true
   for (name, stat) in @home.scenes(:inbox) {
-    @helpers.tend()
+    invariant Worker.finish never failed
 
     // A second file of the same name has to wait until the first is settled.
-    if @backlog.has(name) or not @intake.is_ready(@home, name, stat) {
+    if @backlog.has(name) {
+      took_all = false
+      continue
+    }
+
+    // The work goes on during a batch. No scene is taken up, since a newer one may be yet to come.
+    @helpers.tend()
+    @finish_ended()
+    @dispatch()
+
+    if not @intake.is_ready(@home, name, stat) {
       took_all = false
     } else if @home.has(:working, name) {
       // Someone else has put one there, which the next start will take up.
