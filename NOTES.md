@@ -1,7 +1,11 @@
 # Notes
 
 ## Open questions
-None.
+- **Should a scene that only gets "try later" give up its room?** It keeps it, since a scene counts
+  until it's done or failed. So one such piece can hold up the whole line, and with it the newer
+  scene that would beat that piece.
+- **Is a copy of a scene that's waiting for room a "repeat"?** Not yet. Only a copy of one in done/
+  is, so this one stays in the inbox until the first has moved on.
 
 ## Rules that must always hold
 1. A clear cell is never replaced by a cloudy one or by an older clear one, whichever helper
@@ -42,7 +46,7 @@ None.
 - A piece that waits for its next try holds back only worse pieces. One that promises just as much
   goes ahead, and the first to be corrected keeps the cells.
 - Time limits and the SIGKILL are checked between one file and the next. They can be late by the
-  time that it takes to handle one file, or to rank a new batch.
+  time that it takes to handle one file, or to rank the scenes that were just taken up.
 - A helper that can't be started, a damaged tile or a disk error stops the worker. Its scenes stay
   in working/.
 - A scene is rejected if it's dated over an hour ahead, since it would hold its cells for good.
@@ -51,7 +55,8 @@ None.
 - A file is judged once it's in working/, when it's taken up, and again at each start. So one that's
   replaced before it's taken up counts as its replacement. A clock that's far behind, or a lower
   `--max-cells`, can reject unfinished scenes, which start afresh if they're moved back.
-- A scene has arrived, and has a place in the line for room, once the worker has seen it in the inbox.
+- A scene has arrived, and has a place in line, once the worker has seen it in the inbox. While a
+  batch is taken in, the work goes on, but no scene is taken up until all of the batch is in line.
 - A file whose name is in working/ waits in the inbox until that scene has moved on, even if that
   one is waiting for room.
 - The inbox is read twice a second. Only regular files that end in .json count. One that doesn't
