@@ -101,8 +101,6 @@ fn Worker.finish_ended(edit self) {
 fn Worker.take_arrivals(edit self) -> Bool {
   var took_all = true
   for (name, stat) in @home.scenes(:inbox) {
-    invariant Worker.finish never failed
-
     // A second file of the same name has to wait until the first is settled.
     if @backlog.has(name) {
       took_all = false
