@@ -24,8 +24,9 @@ with tempfile.TemporaryDirectory() as top:
     os.chmod("helper", 0o755)
     mask = ["." * side] * side
     for i in range(count):
+        scene = {"captured": "2020-01-01T00:00:00Z", "x": i * side, "y": 0, "mask": mask}
         with open(f"m/inbox/s{i}.json", "w") as file:
-            json.dump({"captured": "2020-01-01T00:00:00Z", "x": i * side, "y": 0, "mask": mask}, file)
+            json.dump(scene, file)
 
     began = time.monotonic()
     run = subprocess.run(

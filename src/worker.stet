@@ -153,8 +153,9 @@ fn Worker.take_up(edit self, arrival: Arrival) {
       and cut.size * worker.home.tile_size * worker.home.tile_size <= cells
   }
 
-  // It keeps that room if they do.
+  // It keeps that room if they do, and no other scene's is freed.
   claim Worker.enter never called or Backlog.release never called
+  claim before Backlog.release(_, released) { released == arrival.name }
 
   name = arrival.name
   if intake.judge(@home, name, @backlog.max_cells) is :accept(scene, found) and found == arrival {
@@ -261,6 +262,11 @@ fn Worker.finish(edit self, job: Job, ending: Ending) {
       and last Schedule.finish returned fate
       and fate is :merged(replaced)
       and (replaced == 0 or Folder.publish returned _)
+  }
+
+  // The schedule is told just how the helper ended, and so how long any delay is.
+  claim before Schedule.finish(_, ended, told) {
+    ended == job and last Worker.outcome_of returned found and found == told
   }
 
   outcome = @outcome_of(job, ending)

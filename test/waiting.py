@@ -15,7 +15,7 @@ def send(name, day, x=0, mask=("..", "..")):
 def drain(options, helper="cat", exit_code=0):
     """Returns the log. The helper is a shell script, which has its scene's name in $name."""
     with open("helper", "w") as file:
-        file.write(f'#!/bin/sh\nname=${{1##*/}}\nname=${{name%.json}}\necho $name >> calls\n{helper}\n')
+        file.write('#!/bin/sh\nname=$(basename "$1" .json)\necho $name >> calls\n' + helper)
     os.chmod("helper", 0o755)
     command = [PROGRAM, "m", "--helper", "./helper", "--tile-size", "2", "--once", *options.split()]
     run = subprocess.run(command, stderr=subprocess.PIPE, text=True, timeout=60)
