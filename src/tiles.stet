@@ -14,9 +14,9 @@ pub spec fn never_worse(was: [Cell], now: [Cell]) -> Bool {
     match was[i] {
       :empty => true
       :filled(View { sky: :cloudy, .. }) => now[i] is :filled(_)
-      :filled(View { sky: :clear, source: earlier }) => now[i]
-          is :filled(View { sky: :clear, source: later })
-        and later.captured >= earlier.captured
+      :filled(earlier) => now[i] is :filled(later)
+        and later.sky is :clear
+        and later.source.captured >= earlier.source.captured
     }
   }
 }
