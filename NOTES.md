@@ -3,13 +3,15 @@
 ## Open questions
 - **Should a scene that only gets "try later" give up its room?** It keeps it, since a scene counts
   until it's done or failed. So one such piece can hold up the whole line, and with it the newer
-  scene that would beat that piece.
+  scene that would beat that piece. Withdrawing it clears that.
 - **Is a copy of a scene that's waiting for room a "repeat"?** Not yet. Only a copy of one in done/
   is, so this one stays in the inbox until the first has moved on.
+- **Does a withdrawal bring back a piece that was given up,** while its scene is still in working/?
+  Not in that run. It has had its three tries, and its scene is on its way to failed/.
 
 ## Rules that must always hold
 1. A clear cell is never replaced by a cloudy one or by an older clear one, whichever helper
-   finishes first.
+   finishes first. The one exception is that a withdrawal empties the cells that name its scene.
 2. Every filled cell names exactly one scene, and that scene covers the cell.
 3. A fallback piece is kept until its rival has actually proved clear.
 4. A helper is only started on a piece that would improve the picture, and no more helpers run
@@ -20,6 +22,9 @@
    to failed/.
 8. Waiting, for room or for another try, never loses a scene or a fallback, even across a crash.
 9. The scenes taken up never count for more than `--max-cells`.
+10. Once a request is in withdrawn/, no tile names that scene, however late a helper answers.
+11. A withdrawal makes no cell worse but those that named that scene.
+12. A crash at any point loses neither a request nor a runner-up. The next start finishes the job.
 
 ## Other rules
 - A tile names each cell's source, and holds no pixels. Helpers keep the corrected imagery, and a
@@ -61,6 +66,16 @@
   one is waiting for room.
 - The inbox is read twice a second. Only regular files that end in .json count. One that doesn't
   parse is rejected once it has stayed the same for 10 seconds.
+- Once the worker has seen a request, it finishes it, even if the request's file is taken away. It
+  then leaves an empty one in withdrawn/. Meanwhile a scene of that name waits in the inbox.
+- A withdrawal reads every tile, so any damaged one stops the worker, and the request stays.
+- A name is "unknown" if no tile and none of the six folders of scenes has it, rejected/ included.
+- A withdrawn scene's helpers count toward `--helpers` until they've exited.
+- A runner-up only competes again on the tiles where its own footprint covers an emptied cell. A
+  piece that had been dropped during a wait sits out the rest of it, and has three tries again.
+- Runners-up from done/ only join the line when the search has found them all. A file there that
+  exceeds `--max-cells` is only logged if it's a runner-up.
+- A request that comes during a search has its cells emptied before that search goes on.
 - A folder belongs to one machine, and only one worker can use it at a time. On NFS or SMB the lock
   may not keep out another machine's.
 - Only the worker touches tiles/.
