@@ -42,8 +42,9 @@ pub type Contest {
       and entrant.failures < 3
   }
 
-  // Only a helper's answer changes the tile. Until then, a piece that may be needed is kept.
-  claim every method except [finish] {
+  // Only an answer or a withdrawal changes the tile. Until then, a piece that may be needed is
+  // kept.
+  claim every method except [finish, drop_withdrawn, empty_cells] {
     @tile == (old self).tile and every scene, entrant in (old self).entrants {
       is_beaten(entrant.piece, @tile.cells) or is_kept(entrant, @entrants.get(scene))
     }
@@ -165,6 +166,23 @@ pub fn Contest.drop_beaten(edit self) -> List<Text> {
 
   for scene in beaten { @entrants.swap_remove(scene) }
   beaten
+}
+
+// Drops a withdrawn scene's piece, whatever its stage.
+pub fn Contest.drop_withdrawn(edit self, scene: Str) {
+  claim @tile == old @tile and not @entrants.has(scene)
+  claim every other: Text {
+    other == scene or @entrants.get(other) == (old @entrants).get(other)
+  }
+
+  @entrants.swap_remove(scene)
+}
+
+pub fn Contest.empty_cells(edit self, withdrawn: Set<Text>) {
+  claim tiles.is_withdrawn_from(withdrawn, (old @tile).cells, @tile.cells)
+  claim identical(@entrants, old @entrants)
+
+  @tile.withdraw(withdrawn)
 }
 
 pub fn Contest.start(edit self, scene: Str) {

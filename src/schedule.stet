@@ -24,6 +24,8 @@ pub type Schedule {
   max_helpers: HelperCount,
   // The jobs whose helpers haven't exited, even if they've been canceled.
   busy: Set<Job> = Set(),
+  // The same, for scenes that have been withdrawn. These have no pieces.
+  abandoned: Set<Job> = Set(),
   contests: Map<Place, Contest> = Map(),
   // The best offer of each contest that has one. It's out of date for a place that's in `changed`.
   offers: Map<Place, Offer> = Map(),
@@ -34,7 +36,7 @@ pub type Schedule {
   scenes: Map<Text, Progress> = Map(),
   settled: List<Settled> = [],
 }
-  claim @busy.size <= @max_helpers
+  claim @busy.size + @abandoned.size <= @max_helpers
   claim is_out_if_busy(@busy, @contests)
 
   // A stored offer still holds, unless its tile is due for a review.
@@ -63,8 +65,10 @@ pub type Schedule {
   claim every scene: Text { pieces_held(@contests, scene) <= pieces_left(@scenes, scene) }
   claim every settled in @settled { @scenes.get(settled.scene)?.pieces_left == 0 }
 
-  // Only a helper's answer changes a tile. Until then, a piece that may be needed is kept.
-  claim every method except [finish] { loses_nothing((old self).contests, @contests) }
+  // Only an answer or a withdrawal changes a tile. Until then, a piece that may be needed is kept.
+  claim every method except [finish, withdraw, empty_cells] {
+    loses_nothing((old self).contests, @contests)
+  }
 
 spec fn pieces_held(held: Map<Place, Contest>, scene: Str) -> Int {
   held.values().count(contest => contest.entrants.has(scene))
@@ -108,7 +112,7 @@ pub spec fn Schedule.shown(self, place: Place) -> [Cell] {
 
 pub fn Schedule.new(max_helpers: HelperCount) -> Schedule { Schedule { max_helpers } }
 
-pub fn Schedule.is_idle(self) -> Bool { @contests.is_empty() }
+pub fn Schedule.is_idle(self) -> Bool { @contests.is_empty() and @abandoned.is_empty() }
 pub fn Schedule.tile(self, place: Place) -> read Tile { @contests[place].tile }
 
 pub fn Schedule.piece(self, job: Job) -> read Piece {
@@ -198,6 +202,60 @@ pub fn Schedule.finish(edit self, job: Job, outcome: Outcome) -> Fate {
   fate
 }
 
+// Drops all of a scene's pieces, so that it's never settled. Returns its jobs that are out, whose
+// helpers have to be stopped, and then reported to `dismiss` and not to `finish`.
+pub fn Schedule.withdraw(edit self, scene: Str) -> List<Job> {
+  // With no piece and no busy job, it can't fill another cell, however late a helper answers.
+  claim every place: Place {
+    @entrant(Job { scene, place }) is none and not @busy.has(Job { scene, place })
+  }
+
+  // Every other piece, and every tile, is left alone.
+  claim every job: Job {
+    job.scene == scene or @entrant(job) == (old self).entrant(job)
+  }
+
+  claim every place: Place { @shown(place) == (old self).shown(place) }
+
+  var out = List<Job>()
+  if not @scenes.has(scene) { return out }
+  for place in @contests.keys() {
+    if not @contests[place].entrants.has(scene) { continue }
+    job = Job { scene, place }
+    @contests[place].drop_withdrawn(scene)
+    @changed.add(place)
+    if @busy.swap_remove(job) {
+      @abandoned.add(job)
+      out.push(job)
+    }
+  }
+
+  @settled.retain(settled => settled.scene != scene)
+  @scenes.swap_remove(scene)
+  out
+}
+
+// Forgets a withdrawn scene's job, whose helper has exited. Returns false for any other job.
+pub fn Schedule.dismiss(edit self, job: Job) -> Bool { @abandoned.swap_remove(job) }
+
+// Whether a helper is still out for a scene that was withdrawn.
+pub fn Schedule.has_abandoned(self, scene: Str) -> Bool {
+  @abandoned.any(job => job.scene == scene)
+}
+
+// Empties the cells that name withdrawn scenes, if the tile is held here.
+pub fn Schedule.empty_cells(edit self, place: Place, withdrawn: Set<Text>) {
+  claim tiles.is_withdrawn_from(withdrawn, (old self).shown(place), @shown(place))
+
+  // Every piece, and every other tile, is left alone.
+  claim every job: Job { @entrant(job) == (old self).entrant(job) }
+  claim every other: Place { other == place or @shown(other) == (old self).shown(other) }
+
+  if not @contests.has(place) { return }
+  @contests[place].empty_cells(withdrawn)
+  @changed.add(place)
+}
+
 // When a delay will next end, as of the last review.
 pub fn Schedule.next_alarm(self) -> MonotonicTime {
   var soonest = MonotonicTime.distant_future()
@@ -280,7 +338,10 @@ spec fn only_cancels(was: Contest, now: Contest) -> Bool {
 pub fn Schedule.start_next(edit self) -> Job? {
   require @changed.is_empty()
 
-  claim if result is some(job) { (old @busy).size < @max_helpers and @busy.has(job) }
+  claim if result is some(job) {
+    (old @busy).size + @abandoned.size < @max_helpers and @busy.has(job)
+  }
+
   claim every job in old @busy { @busy.has(job) }
 
   // The job has no helper yet, has sat out any delay, and would improve its tile as that is now.
@@ -293,9 +354,10 @@ pub fn Schedule.start_next(edit self) -> Job? {
 
   // The work never stalls. Some helper is out, unless every tile that's left has a delay to sit
   // out.
-  claim not @busy.is_empty() or every _, contest in @contests { choices.has_delay(contest, @now) }
+  claim @busy.size + @abandoned.size > 0
+    or every _, contest in @contests { choices.has_delay(contest, @now) }
 
-  if @busy.size >= @max_helpers { return none }
+  if @busy.size + @abandoned.size >= @max_helpers { return none }
   prove every place, contest in @contests {
     every scene, entrant in contest.entrants {
       entrant.stage is :waiting or @busy.has(Job { scene, place })

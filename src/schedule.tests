@@ -1,4 +1,4 @@
-import ./samples { mask, minute, piece }
+import ./samples { mask, minute, picture, piece }
 
 fn Schedule.arrive(edit self, scene: Str, day: Int, marks: [Str]) {
   cut = List.filled_by(marks.size, column => piece(scene, day, marks[column], column))
@@ -83,4 +83,35 @@ test "a stream of ever better scenes can't keep a tile from being refreshed" {
   expect schedule.start_next() == job("4")
   schedule.arrive("5", 5, ["...."])
   expect schedule.review().canceled == [job("4")]
+}
+
+test "a withdrawn scene holds back no fallback, but its helper counts until it has exited" {
+  var schedule = Schedule.new(1)
+  schedule.arrive("a", 1, ["...."])
+  schedule.arrive("b", 2, ["....", "...#"])
+  _ = schedule.review()
+  expect schedule.start_next() == job("b")
+
+  expect schedule.withdraw("b") == [job("b")] and schedule.has_abandoned("b")
+  expect schedule.review() == Review { canceled: [], settled: [] } and schedule.start_next() is none
+  expect schedule.dismiss(job("b")) and schedule.start_next() == job("a")
+  expect not schedule.dismiss(job("a"))
+
+  _ = schedule.finish(job("a"), :corrected(mask("....")))
+  expect schedule.review().settled == [Settled { scene: "a", has_failed: false }]
+  expect schedule.is_idle()
+}
+
+test "emptying a tile's cells gives its fallbacks more to do" {
+  var schedule = Schedule.new(1)
+  schedule.arrive("a", 1, ["...."])
+  schedule.arrive("b", 2, ["...."])
+  _ = schedule.review()
+  expect schedule.start_next() == job("b")
+  _ = schedule.finish(job("b"), :corrected(mask("....")))
+
+  expect schedule.withdraw("b").is_empty()
+  schedule.empty_cells(job("b").place, Set.of<Text>(["b"]))
+  expect picture(schedule.tile(job("b").place).cells) == "----"
+  expect schedule.review().settled.is_empty() and schedule.start_next() == job("a")
 }

@@ -1,4 +1,4 @@
-// A tile is a square of the mosaic. Its cells only change by `merge`.
+// A tile is a square of the mosaic. Its cells only change by `merge` and `withdraw`.
 import ./cells { Cell, Mask, Source, View }
 
 // How many cells a tile has along each side.
@@ -6,7 +6,7 @@ pub type TileSize = Int where 1 <= it <= 1024
 
 // The cells are row by row.
 pub type Tile { pub readonly cells: List<Cell> }
-  claim every method { never_worse((old self).cells, @cells) }
+  claim every method except [withdraw] { never_worse((old self).cells, @cells) }
 
 // A filled cell stays filled, and a clear cell is never replaced by a cloudy or an older one.
 pub spec fn never_worse(was: [Cell], now: [Cell]) -> Bool {
@@ -17,6 +17,17 @@ pub spec fn never_worse(was: [Cell], now: [Cell]) -> Bool {
       :filled(earlier) => now[i] is :filled(later)
         and later.sky is :clear
         and later.source.captured >= earlier.source.captured
+    }
+  }
+}
+
+// The cells that named one of the scenes are empty, and all the others are as they were.
+pub spec fn is_withdrawn_from(scenes: Set<Text>, was: [Cell], now: [Cell]) -> Bool {
+  now.size == was.size and every i in 0..was.size {
+    if was[i] is :filled(view) and scenes.has(view.source.scene) {
+      now[i] is :empty
+    } else {
+      now[i] == was[i]
     }
   }
 }
@@ -57,4 +68,13 @@ pub fn Tile.merge(edit self, source: Frozen<Source>, found: Mask) -> Size {
   }
 
   replaced
+}
+
+// Empties every cell that names one of the scenes.
+pub fn Tile.withdraw(edit self, scenes: Set<Text>) {
+  claim is_withdrawn_from(scenes, old @cells, @cells)
+
+  for i in 0..@cells.size {
+    if @cells[i] is :filled(view) and scenes.has(view.source.scene) { @cells[i] = :empty }
+  }
 }

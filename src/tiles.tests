@@ -17,3 +17,11 @@ test "a scene of the same moment doesn't displace the one that's there" {
   _ = tile.merge(source("a", 1), mask("..##"))
   expect tile.merge(source("b", 1), mask(".#.#")) == 1 and picture(tile.cells) == "AABa"
 }
+
+test "a withdrawal empties a scene's clear and cloudy cells, and no others" {
+  var tile = Tile.empty(2)
+  _ = tile.merge(source("a", 1), mask("-.-#"))
+  _ = tile.merge(source("b", 2), mask(".-#-"))
+  tile.withdraw(Set.of<Text>(["b", "c"]))
+  expect picture(tile.cells) == "-A-a"
+}
