@@ -117,14 +117,18 @@ pub fn would_improve(piece: Piece, shown: [Cell]) -> Bool {
 
 pub fn Contest.new(take tile: Tile) -> Contest { Contest { tile } }
 
-pub fn Contest.add(edit self, take piece: Piece) {
+pub fn Contest.add(
+  edit self,
+  take piece: Piece,
+  retry_at: MonotonicTime = MonotonicTime.distant_past(),
+) {
   require not @entrants.has(piece.source.scene), piece.rough.size == @tile.cells.size
 
   claim @entrants.get((old piece).source.scene)
-    == Entrant { piece: old piece, stage: :waiting, failures: 0 }
+    == Entrant { piece: old piece, stage: :waiting, failures: 0, retry_at }
 
   scene = copy piece.source.scene
-  @entrants[scene] = Entrant { piece }
+  @entrants[scene] = Entrant { piece, retry_at }
 }
 
 // The soonest that a delay which isn't over will end.

@@ -1,6 +1,6 @@
 // Plays random nights against the schedule, with masks that lie, helpers that finish in any order,
-// fail or say to try later, and restarts. The checks are written from the spec, and use none of the
-// program's comparisons.
+// fail or say to try later, withdrawals and restarts. The checks are written from the spec, and use
+// none of the program's comparisons.
 import random
 import ./cells { Cell, Mask, Sky, View }
 import ./contests { Outcome }
@@ -17,12 +17,14 @@ type Helpers = Int where 1 <= it <= 3
 // A scene covers two tiles of four cells each.
 data Scene { day: Day, rough: [Sky?; 8], truth: [Sky?; 8] }
 
-// The number picks one of the running helpers. A power cut may lose the receipts.
+// The number picks one of the running helpers, or a scene to withdraw. A power cut may lose the
+// receipts.
 type Step =
   | arrive(Scene)
   | answer(u8)
   | crash(u8)
   | put_off(u8)
+  | withdraw(u8)
   | tick
   | restart(keeps_receipts: Bool)
 
@@ -43,7 +45,8 @@ type Night {
   failures: Map<Job, Int> = Map(),  // Since the last restart.
   minute: Int = 0,
   delayed_at: Map<Job, Int> = Map(),    // Since the last restart.
-  has_failed: Map<Text, Bool> = Map(),  // Has each scene that's settled.
+  has_failed: Map<Text, Bool> = Map(),  // Has each scene that's settled or withdrawn.
+  withdrawn: Set<Text> = Set(),
 }
 
 fn time_of(day: Day) -> Moment { Moment.epoch() + 24h * day }
@@ -58,15 +61,60 @@ fn Night.arrive(edit self, scene: Scene) {
   @enter(name)
 }
 
-fn Night.enter(edit self, name: Str) {
+fn Night.cut(self, name: Str) -> List<Piece> {
   scene = @scenes[name]
-  cut = List.filled_by(2, column => Piece {
+  List.filled_by(2, column => Piece {
     ..samples.piece(name, scene.day, "", column),
     rough: copy scene.rough[column * 4..][..4],
   })
+}
 
-  left = cut.filter(piece => not @receipts.has(Job { scene: name, place: piece.place }))
-  @schedule.add(name, left, place => Tile.of(copy @published[place.column * 4..][..4]))
+fn tile_at(published: [Cell], column: Int) -> Tile { Tile.of(copy published[column * 4..][..4]) }
+
+fn Night.enter(edit self, name: Str) {
+  left = @cut(name).filter(piece => not @receipts.has(Job { scene: name, place: piece.place }))
+  @schedule.add(name, left, place => tile_at(@published, place.column))
+}
+
+fn Night.withdraw(edit self, pick: Int) {
+  if @scenes.is_empty() { return }
+  name = "scene {pick % @scenes.size}"
+  if not @withdrawn.add(name) { return }
+  out = @schedule.withdraw(name)
+  expect Set.of(out) == Set.of(@running.filter(job => job.scene == name))
+  @canceled.extend(out)
+  @has_failed[name] = true
+  @dispatch()
+
+  emptied = @published.map(cell => cell is :filled(view) and view.source.scene == name)
+  for at in 0..8 {
+    if emptied[at] { @published[at] = :empty }
+  }
+
+  for piece in @cut(name) { @schedule.empty_cells(piece.place, Set.of([copy name])) }
+  for other in @scenes.keys() {
+    if @has_failed.get(other) != true { @call_back(other, emptied) }
+  }
+}
+
+fn Night.call_back(edit self, name: Str, emptied: [Bool]) {
+  again = @cut(name).filter(piece => {
+    [0, 1, 2, 3].any(i => emptied[piece.place.column * 4 + i] and piece.rough[i] is not none)
+  })
+
+  for piece in again {
+    job = Job { scene: name, place: piece.place }
+    @receipts.swap_remove(job)
+    if @schedule.may_revive(job) { @failures.swap_remove(job) }
+  }
+
+  if @has_failed.swap_remove(name) is none {
+    for piece in again {
+      @schedule.revive(piece, place => tile_at(@published, place.column))
+    }
+  } else {
+    @schedule.add(name, again, place => tile_at(@published, place.column))
+  }
 }
 
 // Only the published tiles, the scenes that aren't settled and their receipts outlive the worker.
@@ -98,6 +146,8 @@ fn Night.end(edit self, pick: Int, end: End) {
   if @running.is_empty() { return }
   job = @running.remove(pick % @running.size)
   was_canceled = @canceled.swap_remove(job)
+  expect @schedule.dismiss(job) == @withdrawn.has(job.scene)
+  if @withdrawn.has(job.scene) { return }
   retry_at = samples.minute(@minute + retry_after)
   outcome: Outcome = match end {
     :answer => :corrected(@answer(job))
@@ -126,6 +176,7 @@ fn Night.publish(edit self, job: Job) {
 
     if cell is :filled(View { sky, source }) {
       scene = @scenes[source.scene]
+      expect not @withdrawn.has(source.scene)
       expect scene.rough[first + i] is not none and scene.truth[first + i] == sky
       expect source.captured == time_of(scene.day)
     }
@@ -175,6 +226,7 @@ fn play(helpers: Helpers, turns: [Turn]) {
       :answer(pick) => night.end(pick, :answer)
       :crash(pick) => night.end(pick, :crash)
       :put_off(pick) => night.end(pick, :put_off)
+      :withdraw(pick) => night.withdraw(pick)
       :tick => night.minute += 1
       :restart(keeps_receipts) => night.restart(keeps_receipts)
     }
@@ -222,7 +274,7 @@ test "so does a long night, in which most rough masks are nearly right" (
   var rng = random.new(seed), turns = List<Turn>()
   skies: [Sky?] = [:clear, :clear, :clear, :cloudy, none]
   for _ in 0..90 {
-    step: Step = match rng.below(29) {
+    step: Step = match rng.below(30) {
       0..=4 => {
         var scene = Scene { day: rng.below(5), rough: [none; 8], truth: [none; 8] }
         for at in 0..8 {
@@ -240,6 +292,7 @@ test "so does a long night, in which most rough masks are nearly right" (
       11..=18 => :crash(u8(rng.below(6)))
       19..=20 => :put_off(u8(rng.below(6)))
       21..=27 => :tick
+      28 => :withdraw(u8(rng.below(256)))
       else => :restart(rng.below(2) == 0)
     }
 

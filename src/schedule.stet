@@ -18,7 +18,7 @@ pub data Settled { scene: Text, has_failed: Bool }
 
 pub data Review { canceled: List<Job>, settled: List<Settled> }
 
-type Progress { pieces_left: Size, has_failed: Bool = false }
+type Progress { pieces_left: Size, given_up: Set<Place> = Set() }
 
 pub type Schedule {
   max_helpers: HelperCount,
@@ -31,6 +31,8 @@ pub type Schedule {
   offers: Map<Place, Offer> = Map(),
   // When to review each contest that has a delayed piece.
   alarms: Map<Place, MonotonicTime> = Map(),
+  // The delays of pieces that were dropped as beaten, in case a withdrawal brings them back.
+  dropped_delays: Map<Job, MonotonicTime> = Map(),
   pub readonly now: MonotonicTime = MonotonicTime.distant_past(),
   changed: Set<Place> = Set(),
   scenes: Map<Text, Progress> = Map(),
@@ -113,6 +115,7 @@ pub spec fn Schedule.shown(self, place: Place) -> [Cell] {
 pub fn Schedule.new(max_helpers: HelperCount) -> Schedule { Schedule { max_helpers } }
 
 pub fn Schedule.is_idle(self) -> Bool { @contests.is_empty() and @abandoned.is_empty() }
+pub fn Schedule.pieces_left(self, scene: Str) -> Size { @scenes.get(scene)?.pieces_left else 0 }
 pub fn Schedule.tile(self, place: Place) -> read Tile { @contests[place].tile }
 
 pub fn Schedule.piece(self, job: Job) -> read Piece {
@@ -154,9 +157,32 @@ pub fn Schedule.add<E>(
 
     place = piece.place
     if not @contests.has(place) { @contests[place] = Contest.new(load(place)) }
-    @contests[place].add(piece)
+    @contests[place].add(piece, delay_of(@dropped_delays, Job { scene, place }))
     @changed.add(place)
   }
+}
+
+// Lets a piece of a scene that isn't settled compete again, unless it still does or was given up.
+pub fn Schedule.revive<E>(edit self, take piece: Piece, load: fn(Place) -> Tile fails E) {
+  require @pieces_left(piece.source.scene) > 0
+
+  job = Job { scene: piece.source.scene, place: piece.place }
+  if not @may_revive(job) { return }
+  if not @contests.has(job.place) { @contests[job.place] = Contest.new(load(job.place)) }
+  @contests[job.place].add(piece, delay_of(@dropped_delays, job))
+  @scenes[job.scene].pieces_left += 1
+  @changed.add(job.place)
+}
+
+// Whether the job's piece has left the schedule, and not because it was given up.
+pub fn Schedule.may_revive(self, job: Job) -> Bool {
+  is_held = @contests.get(job.place) is some(contest) and contest.entrants.has(job.scene)
+  is_given_up = @scenes.get(job.scene) is some(progress) and progress.given_up.has(job.place)
+  not is_held and not is_given_up
+}
+
+fn delay_of(delays: Map<Job, MonotonicTime>, job: Job) -> MonotonicTime {
+  delays.get(job) else MonotonicTime.distant_past()
 }
 
 // Records that a job's helper has exited. If that changed the tile, publish it before the next
@@ -176,9 +202,8 @@ pub fn Schedule.finish(edit self, job: Job, outcome: Outcome) -> Fate {
     and contests.is_due(entrant, outcome, result, @entrant(job))
 
   // Only a failure can mark a scene for failed/.
-  claim outcome is :failed(_) or every scene, progress in @scenes {
-    (old @scenes).get(scene)?.has_failed == progress.has_failed
-  }
+  claim outcome is :failed(_)
+    or every scene, progress in @scenes { (old @scenes).get(scene)?.given_up == progress.given_up }
 
   // Only an answer changes the tile, and it's merged in just as it was given.
   claim outcome is :corrected(_) or @shown(job.place) == (old self).shown(job.place)
@@ -197,7 +222,7 @@ pub fn Schedule.finish(edit self, job: Job, outcome: Outcome) -> Fate {
   @busy.swap_remove(job)
   @changed.add(job.place)
   fate = @contests[job.place].finish(job.scene, outcome)
-  if fate is :given_up { @scenes[job.scene].has_failed = true }
+  if fate is :given_up { @scenes[job.scene].given_up.add(job.place) }
   if fate.is_final() { @count_off_piece(job.scene) }
   fate
 }
@@ -274,6 +299,7 @@ pub fn Schedule.advance(edit self, now: MonotonicTime) {
     none
   }))
 
+  @dropped_delays.retain((_, retry_at) => retry_at > now)
   @now = now
 }
 
@@ -301,7 +327,7 @@ fn Schedule.review_tile(edit self, place: Place) -> List<Text> {
   claim every held, _ in @contests { (old @contests).has(held) }
 
   edit contest = @contests[place]
-  beaten = contest.drop_beaten()
+  beaten = drop_beaten(edit contest, edit @dropped_delays, place, @now)
   overtaken = cancel_overtaken(edit contest)
   update_offer(edit @offers, place, contest, @now)
   update_alarm(edit @alarms, place, contest, @now)
@@ -309,6 +335,21 @@ fn Schedule.review_tile(edit self, place: Place) -> List<Text> {
   @changed.swap_remove(place)
   @count_off_pieces(beaten)
   overtaken
+}
+
+fn drop_beaten(
+  edit contest: Contest,
+  edit delays: Map<Job, MonotonicTime>,
+  place: Place,
+  now: MonotonicTime,
+) -> List<Text> {
+  for scene, entrant in contest.entrants {
+    if entrant.retry_at > now and not contests.would_improve(entrant.piece, contest.tile.cells) {
+      delays[Job { scene, place }] = entrant.retry_at
+    }
+  }
+
+  contest.drop_beaten()
 }
 
 fn cancel_overtaken(edit contest: Contest) -> List<Text> {
@@ -433,6 +474,6 @@ fn Schedule.count_off_piece(edit self, scene: Str) {
   edit progress = @scenes[scene]
   progress.pieces_left -= 1
   if progress.pieces_left == 0 {
-    @settled.push(Settled { scene, has_failed: progress.has_failed })
+    @settled.push(Settled { scene, has_failed: not progress.given_up.is_empty() })
   }
 }

@@ -115,3 +115,44 @@ test "emptying a tile's cells gives its fallbacks more to do" {
   expect picture(schedule.tile(job("b").place).cells) == "----"
   expect schedule.review().settled.is_empty() and schedule.start_next() == job("a")
 }
+
+// The first scene's helper ends in this way on the first tile, which "b" then fills and loses.
+fn schedule_after_withdrawal(outcomes: [Outcome]) -> Schedule {
+  var schedule = Schedule.new(1)
+  schedule.arrive("a", 1, ["....", "...#"])
+  for outcome in outcomes {
+    _ = schedule.review()
+    expect schedule.start_next() == job("a")
+    _ = schedule.finish(job("a"), outcome)
+  }
+
+  schedule.arrive("b", 2, ["...."])
+  _ = schedule.review()
+  expect schedule.start_next() == job("b")
+  _ = schedule.finish(job("b"), :corrected(mask("....")))
+  _ = schedule.review()
+  expect schedule.pieces_left("a") == 1 and schedule.withdraw("b").is_empty()
+  for column in 0..2 {
+    schedule.revive(piece("a", 1, "....", column), _ => Tile.empty(2))
+  }
+
+  _ = schedule.review()
+  schedule
+}
+
+test "a piece that was corrected or beaten competes again, and one that's still there is left alone" {
+  var schedule =
+    schedule_after_withdrawal(if each(true, false) { [:corrected(mask("####"))] } else { [] })
+  expect schedule.pieces_left("a") == 2 and schedule.start_next() == job("a")
+  expect schedule.piece(job("a", 1)).rough == mask("...#")
+}
+
+test "a piece that was dropped during its wait sits out the rest when it's revived" {
+  var schedule = schedule_after_withdrawal([:try_later(minute(5))])
+  expect schedule.next_alarm() == minute(5) and schedule.start_next() == job("a", 1)
+}
+
+test "a piece that was given up isn't revived" {
+  var schedule = schedule_after_withdrawal(List.filled(3, Outcome.failed(minute(0))))
+  expect schedule.pieces_left("a") == 1 and schedule.start_next() == job("a", 1)
+}
