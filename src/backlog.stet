@@ -74,3 +74,15 @@ pub fn Backlog.release(edit self, scene: Str) {
 
   @total -= @counts.swap_remove(scene) else panic("the scene was taken up")
 }
+
+// Forgets a scene, whether it's taken up, in line or not here at all.
+pub fn Backlog.withdraw(edit self, scene: Str) {
+  // No other scene loses its room or its place in line.
+  claim not @counts.has(scene)
+  claim every other, cells in old @counts { other == scene or @counts.get(other) == cells }
+  claim every arrival in (old @line).items() { arrival.name == scene or @line.items().has(arrival) }
+
+  if not @has(scene) { return }
+  @line.retain(arrival => arrival.name != scene, Arrival.goes_before)
+  @release(scene)
+}

@@ -8,7 +8,7 @@ import ./tile_files
 import ./tiles { Tile, TileSize }
 
 // Each of these is a subfolder's name. The worker only moves a scene to a later one.
-pub type Tray = inbox | working | done | failed | rejected
+pub type Tray = inbox | working | done | failed | rejected | withdrawn
 
 pub type Folder { top: Path, pub readonly tile_size: TileSize, lock: io.Lock }
 
@@ -34,6 +34,8 @@ pub fn Folder.open(top: Path, tile_size: TileSize?) -> Folder {
   io.make_folders("{top}/tiles")
   lock = io.lock("{top}/", 0s) catch io.Error { reason: :busy, .. } { fail Unusable.in_use }
   for tray in Tray.all { io.make_folders("{top}/{tray.name}") }
+  io.make_folders("{top}/withdraw")
+  io.make_folders("{top}/withdrawing")
 
   // A worker that was killed may have left a tile or a move that isn't durable yet, and this one is
   // about to build on it. A move's target has to be synced before its source.
@@ -60,15 +62,24 @@ fn settle_tile_size(file: Path, asked: TileSize?) -> TileSize {
 
 pub fn Folder.scene_file(self, tray: Tray, scene: Str) -> Path { "{@top}/{tray.name}/{scene}.json" }
 
-// The scenes in a tray, by name. A hidden file may be one that's still being copied in.
-pub fn Folder.scenes(self, tray: Tray) -> List<(Text, io.Stat)> {
-  io.list("{@top}/{tray.name}").filter_map(entry => {
+// The regular files that have this suffix, named without it. A hidden file may be one that's still
+// being copied in.
+fn visible_files(folder: Path, suffix: Str) -> List<(Text, io.Stat)> {
+  io.list(folder).filter_map(entry => {
     if entry.stat.kind is not :file or entry.name.starts_with(".") { return none }
-    (copy try entry.name.strip_suffix(".json"), entry.stat)
+    (copy try entry.name.strip_suffix(suffix), entry.stat)
   })
 }
 
-pub fn Folder.has(self, tray: Tray, scene: Str) -> Bool { io.exists(@scene_file(tray, scene)) }
+// The scenes in a tray, by name.
+pub fn Folder.scenes(self, tray: Tray) -> List<(Text, io.Stat)> {
+  visible_files("{@top}/{tray.name}", ".json")
+}
+
+pub fn Folder.has(self, tray: Tray, scene: Str) -> Bool {
+  // A request's name may be too long for a scene's file.
+  io.exists(@scene_file(tray, scene)) catch io.Error { reason: :invalid, .. } { false }
+}
 
 // A mask of this size would take some 20 GB of memory once it was cut.
 const max_scene_bytes = 1 << 30
@@ -139,6 +150,10 @@ pub fn Folder.has_receipt(self, scene: Str, place: Place) -> Bool {
 
 fn Folder.tile_file(self, place: Place) -> Path { "{@top}/tiles/{place.name()}.json" }
 
+pub fn Folder.tile_places(self) -> List<Place> {
+  io.list_names("{@top}/tiles").filter_map(name => Place.from_name(try name.strip_suffix(".json")))
+}
+
 // A damaged tile is an error. If it were taken as empty, its clear cells would be replaced.
 pub fn Folder.load_tile(self, place: Place) -> Tile {
   // The tile is what this place's own file decodes to, unless that file is missing.
@@ -177,4 +192,55 @@ pub fn Folder.publish(self, place: Place, tile: Tile) {
   claim if succeeds { io.save returned _ }
 
   io.save(@tile_file(place), tile_files.encode(tile, @tile_size))
+}
+
+// The scenes that someone has asked to withdraw.
+pub fn Folder.requests(self) -> List<Text> {
+  found = visible_files("{@top}/withdraw", ".txt") catch io.Error { reason: :missing, .. } {
+    return []
+  }
+
+  found.map(((name, _)) => copy name)
+}
+
+fn Folder.request_file(self, scene: Str) -> Path { "{@top}/withdraw/{scene}.txt" }
+fn Folder.closed_request_file(self, scene: Str) -> Path { "{@top}/withdrawn/{scene}.txt" }
+
+pub fn Folder.is_withdrawn(self, scene: Str) -> Bool { io.exists(@closed_request_file(scene)) }
+
+// A withdrawal has a record for as long as it's under way. That holds a file for each tile where
+// the scene has lost cells, since the tile itself no longer says which those were.
+fn Folder.record(self, scene: Str) -> Path { "{@top}/withdrawing/{scene}" }
+
+pub fn Folder.begin_withdrawal(self, scene: Str) { io.make_folders(@record(scene)) }
+
+pub fn Folder.begun_withdrawals(self) -> List<Text> {
+  io.list_names("{@top}/withdrawing").filter(name => not name.starts_with("."))
+}
+
+pub fn Folder.record_loss(self, scene: Str, place: Place, emptied: [Bool]) {
+  marks = emptied.map(is_emptied => if is_emptied { u8('1') } else { u8('0') })
+  io.save("{@record(scene)}/{place.name()}", marks)
+}
+
+// The tiles where a scene has lost cells, in this run or an earlier one.
+pub fn Folder.losses(self, scene: Str) -> List<Place> {
+  io.list_names(@record(scene)).filter_map(name => Place.from_name(name))
+}
+
+// Moves the request to withdrawn/, or puts an empty one there if someone has taken it away.
+pub fn Folder.close_withdrawal(self, scene: Str) {
+  io.make_folders("{@top}/withdrawn")
+  io.rename(@request_file(scene), @closed_request_file(scene)) catch e {
+    if e.reason is not :missing { fail e }
+    io.save(@closed_request_file(scene), [])
+  }
+
+  io.remove_tree(@record(scene))
+}
+
+// Removes a request for a scene that's withdrawn already, and any record that a crash has left.
+pub fn Folder.remove_request(self, scene: Str) {
+  io.remove(@request_file(scene))
+  io.remove_tree(@record(scene))
 }

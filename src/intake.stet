@@ -45,6 +45,7 @@ pub fn judge(home: Folder, name: Str, max_cells: CellLimit) -> Verdict {
       and arrival.cells <= max_cells
   }
 
+  if home.is_withdrawn(name) { return :reject("a scene of this name was withdrawn") }
   contents = home.read_scene(:working, name) catch e {
     if e.reason is :missing | :changed | :denied { return :reject("it can't be read") }
     if e.reason is :too_large { return :reject("it has over 1 GiB") }

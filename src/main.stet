@@ -20,6 +20,10 @@ claim never uses files except [
   Folder.remove_copy,
   Folder.add_receipt,
   Folder.publish,
+  Folder.begin_withdrawal,
+  Folder.record_loss,
+  Folder.close_withdrawal,
+  Folder.remove_request,
   exec.start,
 ]
 
@@ -60,9 +64,18 @@ fn serve(options: Options) -> u8 {
     max_cells: options.max_cells,
   }
 
-  set_aside = worker.run(home, pool, limits, until)
-  if set_aside == 0 { return 0 }
-  io.report(3, "mosaic: scenes that failed or were rejected: {set_aside}")
+  trouble = worker.run(home, pool, limits, until)
+  var exit_code: u8 = 0
+  if trouble.scenes_set_aside > 0 {
+    exit_code =
+      io.report(3, "mosaic: scenes that failed or were rejected: {trouble.scenes_set_aside}")
+  }
+
+  if trouble.unknown_scenes > 0 {
+    exit_code = io.report(3, "mosaic: requests that named no scene: {trouble.unknown_scenes}")
+  }
+
+  exit_code
 }
 
 fn main() -> u8 {

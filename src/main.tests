@@ -878,3 +878,126 @@ test "a bad command line exits with 2" {
     ).exit_code == 2
   })
 }
+
+fn withdraw(name: Str) { write_file("m/withdraw/{name}.txt", "It's hazy.") }
+
+fn is_withdrawn(name: Str) -> Bool {
+  read_file("m/withdrawn/{name}.txt") is not none and read_file("m/withdraw/{name}.txt") is none
+}
+
+test "a withdrawn scene's cells are emptied, wherever its file is, and its tiles stay" {
+  with_machine(() => {
+    send("a", Scene { ..scene(1, "-."), x: 2 })
+    send("b", scene(2, "..#- ..--"))
+    _ = drain()
+    tray = each("done", "failed", "cleared")
+    contents = read_file("m/done/b.json") else panic("it's done")
+    remove_file("m/done/b.json")
+    write_file("m/{tray}/b.json", contents)
+
+    withdraw("b")
+    expect drain().lines() == [`"b": withdrawn from 5 cells in 2 tiles`]
+    expect read_file("m/tiles/0_0.json")
+      == `{"size":2,"sources":[],"cells":[null,null,null,null]}` + "\n"
+    expect tile("1_0") == "-A--"
+      and trays_of("b") == if tray == "cleared" { "" } else { "withdrawn" }
+    expect is_withdrawn("b") and read_file("m/withdrawn/b.txt") == "It's hazy."
+  })
+}
+
+test "a withdrawn name is barred until its request is removed, and a second request is no error" {
+  with_machine(() => {
+    send("b", scene(2, ".. .."))
+    _ = drain()
+    withdraw("b")
+    if each(true, false) { _ = drain() }
+    send("b", scene(2, ".. .."))
+    expect drain(exit_code: 3).contains(`"b": rejected: a scene of this name was withdrawn`)
+    expect tile() == "----" and trays_of("b") == "rejected withdrawn"
+
+    write_file("m/withdraw/b.txt", "Again.")
+    _ = drain()
+    expect is_withdrawn("b") and read_file("m/withdrawn/b.txt") == "It's hazy."
+
+    remove_file("m/withdrawn/b.txt")
+    send("b", scene(2, ".. .."))
+    _ = drain()
+    expect tile() == "BBBB"
+  })
+}
+
+test "a request for an unknown scene bars its name, and exits with 3" {
+  with_machine(() => {
+    name = each(copy "typo", "a".repeat(251))
+    send("a", scene(1, ".. .."))
+    withdraw(name)
+    for other in [".a.txt", "a.json", "a.txt/note.txt"] { write_file("m/withdraw/{other}", "") }
+    expect drain(exit_code: 3).contains("unknown scene") and is_withdrawn(name) and tile() == "AAAA"
+  })
+}
+
+test "a request is seen before any helper is run, or a scene in working/ is judged" {
+  with_machine(() => {
+    write_file(
+      "m/working/b.json",
+      if each(true, false) { json.encode(scene(2, "..")) } else { "torn" },
+    )
+    withdraw("b")
+    expect drain().lines() == [`"b": withdrawn from 0 cells in 0 tiles`]
+      and trays_of("b") == "withdrawn"
+  })
+}
+
+// The helper ignores SIGTERM, and answers after this long.
+fn answer_late(name: Str, time: Duration) {
+  steps: List<exec.ScriptStep> = [:read_to_end, :sleep(time), :stdout("..\n..\n")]
+  Exec.register_once("correct", exec.Script { ignores_signals: true, steps }, [
+    "./m/working/{name}.json",
+  ])
+}
+
+test "a withdrawn scene's helper is canceled, and counts until it exits, but its answer is ignored" {
+  with_machine(() => {
+    answer_late("b", 8s)
+    send("a", scene(1, ".. .."))
+    send("b", scene(2, ".... ...#"))
+    log = drain_while(5.25s, "--helpers 1", () => {
+      withdraw("b")
+      wait(2s)
+      expect is_withdrawn("b") and Exec.signals.has(:term) and Exec.calls.size == 1
+    })
+
+    expect tile() == "AAAA" and tile("1_0") == "----" and log.count("started") == 2
+  })
+}
+
+test "a withdrawal can be undone while the scene's helper is still stopping" {
+  with_machine(() => {
+    answer_late("b", 1h)
+    send("b", scene(2, ".. ..", truth: "#. .."))
+    _ = drain_while(5.25s, "", () => {
+      withdraw("b")
+      expect becomes_true(1s, () => is_withdrawn("b"))
+      remove_file("m/withdrawn/b.txt")
+      send("b", scene(2, ".. ..", truth: "#. .."))
+    })
+
+    expect tile() == "bBBB"
+  })
+}
+
+test "a withdrawn scene gives up its room, or its place in line" {
+  with_machine(() => {
+    send("stuck", Scene { ..scene(3, ".. .."), exit_code: 75 })
+    send("b", Scene { ..scene(2, ".. .."), x: 2 })
+    send("a", Scene { ..scene(1, ".. .."), x: 2 })
+    log = drain_while(1m, "--max-cells 4", () => {
+      withdraw("b")
+      wait(1s)
+      withdraw("stuck")
+    })
+
+    expect tile("1_0") == "AAAA" and not log.contains(`"b" on tile`)
+    expect trays_of("stuck") == "withdrawn" and trays_of("b") == "withdrawn"
+  })
+}

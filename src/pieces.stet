@@ -18,6 +18,12 @@ pub data Piece {
 
 pub fn Place.name(self) -> Text { "{@column}_{@row}" }
 
+pub fn Place.from_name(name: Str) -> Place? {
+  (column, some(row)) = name.cut('_') else return none
+  place = Place { column: try column.parse_digits(10), row: try row.parse_digits(10) }
+  if place.name() == name { place } else { none }
+}
+
 // Where a cell of the grid is in its tile's list of cells.
 pub fn cell_index(x: Int, y: Int, size: TileSize) -> Int { y % size * size + x % size }
 

@@ -70,6 +70,25 @@ pub fn Tile.merge(edit self, source: Frozen<Source>, found: Mask) -> Size {
   replaced
 }
 
+// Those of the scenes that a cell names.
+pub fn Tile.scenes_among(self, scenes: Set<Text>) -> Set<Text> {
+  claim every cell in @cells {
+    if cell is :filled(view) and scenes.has(view.source.scene) { result.has(view.source.scene) }
+  }
+
+  var named = Set<Text>()
+  for cell in @cells {
+    if cell is :filled(view) and scenes.has(view.source.scene) { named.add(view.source.scene) }
+  }
+
+  named
+}
+
+// For each cell, whether it names the scene.
+pub fn Tile.cells_of(self, scene: Str) -> List<Bool> {
+  @cells.map(cell => cell is :filled(view) and view.source.scene == scene)
+}
+
 // Empties every cell that names one of the scenes.
 pub fn Tile.withdraw(edit self, scenes: Set<Text>) {
   claim is_withdrawn_from(scenes, old @cells, @cells)

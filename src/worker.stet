@@ -1,4 +1,6 @@
 // The event loop. It takes in scenes, keeps the helpers busy, and publishes what they find.
+part withdrawing
+
 import system
 import tasks
 import ./backlog { Arrival, Backlog, CellLimit }
@@ -6,6 +8,7 @@ import ./contests { Outcome }
 import ./folder { Folder, Tray }
 import ./helpers { Ending, Helpers }
 import ./intake { Intake }
+import ./passes { Pass }
 import ./pieces { Piece, Place }
 import ./protocol
 import ./schedule { HelperCount, Job, Schedule, Settled }
@@ -21,23 +24,27 @@ type Worker {
   helpers: Helpers,
   schedule: Schedule,
   retry_after: Duration,
-  scenes_set_aside: Size = 0,
+  withdrawals: Map<Text, Tally> = Map(),  // The requests that aren't closed yet.
+  sweep: Pass<Place> = Pass.new(),
+  trouble: Trouble = Trouble {},
 }
+
+// How many scenes failed or were rejected, and how many requests named no scene.
+pub data Trouble { scenes_set_aside: Size = 0, unknown_scenes: Size = 0 }
 
 pub type Until = canceled | idle
 
 pub data Limits { max_helpers: HelperCount, retry_after: Duration, max_cells: CellLimit }
 
 // However it ends, it stops the helpers first. Their scenes stay in working/ for the next run.
-// Returns how many scenes failed or were rejected.
-pub fn run(take home: Folder, take pool: Helpers, limits: Limits, until: Until) -> Size {
+pub fn run(take home: Folder, take pool: Helpers, limits: Limits, until: Until) -> Trouble {
   // The claims on these methods only count if there's no way around them.
   claim never uses Schedule.finish except [Worker.finish]
-  claim never uses Folder.publish except [Worker.finish]
+  claim never uses Folder.publish except [Worker.finish, Worker.empty_tile]
   claim never uses Folder.add_receipt except [Worker.finish]
   claim never uses Schedule.add except [Worker.enter]
   claim never uses Worker.enter except [Worker.take_up]
-  claim never uses Backlog.release except [Worker.take_up, Worker.dispatch]
+  claim never uses Backlog.release except [Worker.take_up, Worker.dispatch, Worker.stop_scene]
   claim never uses Folder.remove_copy except [Worker.line_up]
   claim never uses Helpers.start except [Worker.dispatch]
   claim never uses Schedule.advance except [Worker.dispatch]
@@ -62,37 +69,47 @@ pub fn run(take home: Folder, take pool: Helpers, limits: Limits, until: Until) 
   }
 
   worker.helpers.stop_all()
-  worker.scenes_set_aside
+  worker.trouble
 }
 
 fn Worker.work(edit self, until: Until) {
+  @take_requests(@home.begun_withdrawals() + @home.requests())
   for (name, _) in @home.scenes(:working) { @line_up(name) }
   var next_listing = Clock.monotonic()
   while not tasks.is_canceled() {
-    var is_inbox_empty = false
+    var is_caught_up = false
     if Clock.monotonic() >= next_listing {
-      is_inbox_empty = @take_arrivals()
+      @take_requests(@home.requests())
+      is_caught_up = @take_arrivals() and @withdrawals.is_empty()
       next_listing = Clock.monotonic() + inbox_interval
     }
 
+    @withdraw_until(next_listing)
     while @backlog.take_next() is some(arrival) {
       @take_up(arrival)
       @helpers.tend()
     }
 
     @dispatch()
-    if until is :idle and is_inbox_empty and @backlog.is_empty() { return }
+    if until is :idle and is_caught_up and @backlog.is_empty() and @schedule.is_idle() { return }
     next_chore = min(next_listing, @schedule.next_alarm())
     @helpers.wait(if @backlog.has_next() { 0s } else { next_chore - Clock.monotonic() })
     @finish_ended()
   }
 }
 
+// Call this between the steps of a long chore. It takes up no scene.
+fn Worker.keep_working(edit self) {
+  @helpers.tend()
+  @finish_ended()
+  @dispatch()
+}
+
 fn Worker.finish_ended(edit self) {
   claim if succeeds { Worker.finish never failed }
 
   while @helpers.next_ending() is some((job, ending)) {
-    @finish(job, ending)
+    if not @schedule.dismiss(job) { @finish(job, ending) }
     @helpers.tend()
   }
 }
@@ -101,16 +118,14 @@ fn Worker.finish_ended(edit self) {
 fn Worker.take_arrivals(edit self) -> Bool {
   var took_all = true
   for (name, stat) in @home.scenes(:inbox) {
-    // A second file of the same name has to wait until the first is settled.
-    if @backlog.has(name) {
+    // A second file of the same name has to wait until the first is settled or withdrawn.
+    if @backlog.has(name) or @withdrawals.has(name) or @schedule.has_abandoned(name) {
       took_all = false
       continue
     }
 
     // The work goes on during a batch. No scene is taken up, since a newer one may be yet to come.
-    @helpers.tend()
-    @finish_ended()
-    @dispatch()
+    @keep_working()
 
     if not @intake.is_ready(@home, name, stat) {
       took_all = false
@@ -185,7 +200,7 @@ fn Worker.enter(edit self, name: Str, take cut: List<Piece>) {
 
 fn Worker.reject(edit self, name: Str, from: Tray, reason: Str) {
   if @home.move(name, from, :rejected) {
-    @scenes_set_aside += 1
+    @trouble.scenes_set_aside += 1
     Log.line("{name}: rejected: {system.unquoted_line(reason)}")
   }
 }
@@ -237,7 +252,7 @@ fn Worker.dispatch(edit self) {
   }
 
   for settled in review.settled {
-    if settled.has_failed { @scenes_set_aside += 1 }
+    if settled.has_failed { @trouble.scenes_set_aside += 1 }
     tray: Tray = if settled.has_failed { :failed } else { :done }
     if @home.move(settled.scene, :working, tray) { Log.line("{settled.scene}: {tray.name}") }
     @backlog.release(settled.scene)
