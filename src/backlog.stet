@@ -13,7 +13,8 @@ pub fn Arrival.goes_before(self, other: Arrival) -> Bool {
 pub type Backlog {
   pub readonly max_cells: CellLimit,
   line: Heap<Arrival> = Heap(),
-  // What each scene counts for now, which is 0 while it's in line.
+  held: List<Arrival> = [],  // These join the line together, when `admit_held` is called.
+  // What each scene counts for now, which is 0 until it's taken up.
   pub readonly counts: Map<Text, Size> = Map(),
   total: Int = 0,
 }
@@ -21,6 +22,7 @@ pub type Backlog {
 
   // No scene waits for more room than there will ever be.
   claim every arrival in @line.items() { arrival.cells <= @max_cells }
+  claim every arrival in @held { arrival.cells <= @max_cells }
   claim is_heap(@line.items(), Arrival.goes_before)
 
 pub fn Backlog.new(max_cells: CellLimit) -> Backlog { Backlog { max_cells } }
@@ -37,6 +39,25 @@ pub fn Backlog.add(edit self, take arrival: Arrival) {
 
   @counts[arrival.name] = 0
   @line.push(arrival, Arrival.goes_before)
+}
+
+// Keeps a scene out of the line for now, since newer ones may be yet to come.
+pub fn Backlog.hold(edit self, take arrival: Arrival) {
+  require not @counts.has(arrival.name), arrival.cells <= @max_cells
+
+  claim @held == old @held + [old arrival] and @line.items() == (old @line).items()
+  claim every scene, cells in old @counts { @counts.get(scene) == cells }
+
+  @counts[arrival.name] = 0
+  @held.push(arrival)
+}
+
+pub fn Backlog.admit_held(edit self) {
+  claim is_permutation(@line.items(), (old @line).items() + old @held) and @held.is_empty()
+  claim identical(@counts, old @counts)
+
+  for arrival in @held { @line.push(arrival, Arrival.goes_before) }
+  @held.clear()
 }
 
 // Whether there's room for the first in line.
@@ -81,8 +102,10 @@ pub fn Backlog.withdraw(edit self, scene: Str) {
   claim not @counts.has(scene)
   claim every other, cells in old @counts { other == scene or @counts.get(other) == cells }
   claim every arrival in (old @line).items() { arrival.name == scene or @line.items().has(arrival) }
+  claim every arrival in old @held { arrival.name == scene or @held.has(arrival) }
 
   if not @has(scene) { return }
+  @held.retain(arrival => arrival.name != scene)
   @line.retain(arrival => arrival.name != scene, Arrival.goes_before)
   @release(scene)
 }

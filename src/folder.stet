@@ -7,7 +7,7 @@ import ./pieces { Place }
 import ./tile_files
 import ./tiles { Tile, TileSize }
 
-// Each of these is a subfolder's name. The worker only moves a scene to a later one.
+// Each of these is a subfolder's name. Only `call_back` moves a scene to an earlier one.
 pub type Tray = inbox | working | done | failed | rejected | withdrawn
 
 pub type Folder { top: Path, pub readonly tile_size: TileSize, lock: io.Lock }
@@ -36,6 +36,7 @@ pub fn Folder.open(top: Path, tile_size: TileSize?) -> Folder {
   for tray in Tray.all { io.make_folders("{top}/{tray.name}") }
   io.make_folders("{top}/withdraw")
   io.make_folders("{top}/withdrawing")
+  io.make_folders("{top}/receipts")
 
   // A worker that was killed may have left a tile or a move that isn't durable yet, and this one is
   // about to build on it. A move's target has to be synced before its source.
@@ -76,6 +77,12 @@ pub fn Folder.scenes(self, tray: Tray) -> List<(Text, io.Stat)> {
   visible_files("{@top}/{tray.name}", ".json")
 }
 
+// The whole of done/ may have been cleared away.
+pub fn Folder.done_scenes(self) -> List<Text> {
+  found = @scenes(:done) catch io.Error { reason: :missing, .. } { return [] }
+  found.map(((name, _)) => copy name)
+}
+
 pub fn Folder.has(self, tray: Tray, scene: Str) -> Bool {
   // A request's name may be too long for a scene's file.
   io.exists(@scene_file(tray, scene)) catch io.Error { reason: :invalid, .. } { false }
@@ -103,14 +110,18 @@ pub fn Folder.move(self, scene: Str, from: Tray, to: Tray) -> Bool {
 
   // `rename_new` would go ahead, and a batch of moves would outlast the time to stop the helpers.
   if tasks.is_canceled() { fail io.error(@scene_file(from, scene), :canceled) }
-  @drop_receipts(scene)
+  if from is :inbox and to is :working { @drop_receipts(scene) }
   if not io.exists("{@top}/{to.name}") { io.make_folders("{@top}/{to.name}") }
-  io.rename_new(@scene_file(from, scene), @scene_file(to, @free_name(to, scene))) catch e {
-    if e.reason is :missing { return false }
-    fail e
+  was_there = {
+    io.rename_new(@scene_file(from, scene), @scene_file(to, @free_name(to, scene)))
+    true
+  } catch io.Error { reason: :missing, .. } {
+    false
   }
 
-  true
+  // If these went first, a crash could free a runner-up to compete on all of its tiles.
+  if from is :working { @drop_receipts(scene) }
+  was_there
 }
 
 // A file's name can have 255 bytes, so this leaves room for a number and ".json".
@@ -146,6 +157,36 @@ fn Folder.drop_receipts(self, scene: Str) {
 
 pub fn Folder.has_receipt(self, scene: Str, place: Place) -> Bool {
   io.exists("{@receipts(scene)}/{place.name()}")
+}
+
+fn Folder.recall_file(self, scene: Str) -> Path { "{@receipts(scene)}/recalled-for" }
+
+// If a scene was called back from done/, these are the only tiles that it competes for.
+pub fn Folder.recalled_for(self, scene: Str) -> Set<Place>? {
+  saved = io.read_text(@recall_file(scene)) catch io.Error { reason: :missing, .. } { return none }
+  Set.of(saved.lines().filter_map(name => Place.from_name(name)))
+}
+
+fn Folder.save_recall(self, scene: Str, places: Set<Place>) {
+  io.save(@recall_file(scene), places.map(place => place.name()).join("\n"))
+}
+
+// Moves a scene from done/ to working/, to compete for just these tiles. Returns as `move` does.
+pub fn Folder.call_back(self, scene: Str, places: Set<Place>) -> Bool {
+  @drop_receipts(scene)
+  io.make_folders(@receipts(scene))
+  @save_recall(scene, places)
+  @move(scene, :done, :working)
+}
+
+// Lets a scene in working/ compete for these tiles again, the next time that it's taken up.
+pub fn Folder.reopen(self, scene: Str, places: Set<Place>) {
+  if @recalled_for(scene) is some(earlier) { @save_recall(scene, earlier.union(places)) }
+  for place in places {
+    io.remove("{@receipts(scene)}/{place.name()}", durable: false)
+  }
+
+  io.sync(@receipts(scene))
 }
 
 fn Folder.tile_file(self, place: Place) -> Path { "{@top}/tiles/{place.name()}.json" }
@@ -221,6 +262,15 @@ pub fn Folder.begun_withdrawals(self) -> List<Text> {
 pub fn Folder.record_loss(self, scene: Str, place: Place, emptied: [Bool]) {
   marks = emptied.map(is_emptied => if is_emptied { u8('1') } else { u8('0') })
   io.save("{@record(scene)}/{place.name()}", marks)
+}
+
+pub fn Folder.read_loss(self, scene: Str, place: Place) -> List<Bool> {
+  marks = io.read("{@record(scene)}/{place.name()}")
+  if marks.size != @tile_size * @tile_size {
+    fail Unusable.damaged("withdrawing/{scene}/{place.name()}", "it isn't the size of a tile")
+  }
+
+  marks.map(mark => mark == '1')
 }
 
 // The tiles where a scene has lost cells, in this run or an earlier one.

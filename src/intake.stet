@@ -1,8 +1,8 @@
 // Decides when to take a file from the inbox, and then what to do with it.
 import io
 import ./backlog { Arrival, CellLimit }
-import ./folder { Folder }
-import ./scenes { Scene }
+import ./folder { Folder, Tray }
+import ./scenes { Invalid, Scene }
 
 pub type Verdict = accept(Scene, Arrival) | repeat | reject(Text)
 
@@ -46,12 +46,7 @@ pub fn judge(home: Folder, name: Str, max_cells: CellLimit) -> Verdict {
   }
 
   if home.is_withdrawn(name) { return :reject("a scene of this name was withdrawn") }
-  contents = home.read_scene(:working, name) catch e {
-    if e.reason is :missing | :changed | :denied { return :reject("it can't be read") }
-    if e.reason is :too_large { return :reject("it has over 1 GiB") }
-    fail e
-  }
-
+  contents = contents_of(home, :working, name) catch Invalid { reason } { return :reject(reason) }
   scene = scenes.parse(contents) catch e { return :reject(e.reason) }
 
   // A sender may send a scene twice, and a power failure during a move may leave both its names.
@@ -62,11 +57,25 @@ pub fn judge(home: Folder, name: Str, max_cells: CellLimit) -> Verdict {
   if scene.is_from_future(Clock.now()) { return :reject("its capture time is in the future") }
 
   arrival = Arrival { name, captured: scene.captured, cells: scene.cell_count(home.tile_size) }
-  if arrival.cells > max_cells {
-    return :reject("it counts for {arrival.cells} cells, and --max-cells is {max_cells}")
-  }
-
+  if arrival.cells > max_cells { return :reject(too_many_cells(arrival.cells, max_cells)) }
   :accept(scene, arrival)
+}
+
+// Fails with Invalid if the file is at fault, and not the disk.
+pub fn load(home: Folder, tray: Tray, name: Str) -> Scene {
+  scenes.parse(contents_of(home, tray, name))
+}
+
+fn contents_of(home: Folder, tray: Tray, name: Str) -> List<u8> {
+  home.read_scene(tray, name) catch e {
+    if e.reason is :missing | :changed | :denied { fail Invalid { reason: "it can't be read" } }
+    if e.reason is :too_large { fail Invalid { reason: "it has over 1 GiB" } }
+    fail e
+  }
+}
+
+pub fn too_many_cells(cells: Size, max_cells: CellLimit) -> Text {
+  "it counts for {cells} cells, and --max-cells is {max_cells}"
 }
 
 pub const name_is_taken = "an earlier scene has this name"

@@ -22,6 +22,8 @@ claim never uses files except [
   Folder.publish,
   Folder.begin_withdrawal,
   Folder.record_loss,
+  Folder.call_back,
+  Folder.reopen,
   Folder.close_withdrawal,
   Folder.remove_request,
   exec.start,

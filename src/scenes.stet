@@ -41,6 +41,27 @@ fn tiles_touched(start: Int, length: Size, size: TileSize) -> Int {
   (start + length - 1) / size - start / size + 1
 }
 
+// Whether the mask's rectangle touches a tile.
+pub fn Scene.touches(self, place: Place, size: TileSize) -> Bool {
+  @x / size <= place.column <= (Int(@x) + @mask[0].size - 1) / size
+    and @y / size <= place.row <= (Int(@y) + @mask.size - 1) / size
+}
+
+// Whether the footprint covers any of the chosen cells of a tile.
+pub fn Scene.covers_any(self, chosen: [Bool], place: Place, size: TileSize) -> Bool {
+  claim result == any i in 0..chosen.size {
+    chosen[i] and @mark_at(place.column * size + i % size, place.row * size + i / size) != '-'
+  }
+
+  for i, is_chosen in chosen {
+    if not is_chosen { continue }
+    row = @mask.get(place.row * size + i / size - @y) else continue
+    if row.get(place.column * size + i % size - @x) is some(mark) and mark != '-' { return true }
+  }
+
+  false
+}
+
 // The mark that the scene has for a cell of the grid. It's "-" beyond the scene's edges.
 spec fn Scene.mark_at(self, x: Int, y: Int) -> u8 {
   if 0 <= y - @y < @mask.size and 0 <= x - @x < @mask[y - @y].size {

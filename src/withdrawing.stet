@@ -1,7 +1,8 @@
 // Carries out the requests in withdraw/, a file at a time, between the worker's other chores.
 //
 // The scene is stopped first, so that it can't fill another cell. Then a sweep of tiles/ empties
-// its cells, and the request is closed. After a crash, each of those is simply done again.
+// its cells, a search of working/ and done/ finds its runners-up, and the request is closed. After
+// a crash, each of those is simply done again.
 part of worker
 
 // What this run has emptied for one request.
@@ -48,7 +49,7 @@ fn Worker.stop_scene(edit self, name: Str) {
 fn Worker.withdraw_until(edit self, deadline: MonotonicTime) {
   while not @withdrawals.is_empty() and Clock.monotonic() < deadline and not tasks.is_canceled() {
     @keep_working()
-    @sweep_next()
+    if @sweep.is_idle() { @search_next() } else { @sweep_next() }
   }
 }
 
@@ -56,7 +57,7 @@ fn Worker.sweep_next(edit self) {
   if not @sweep.has_begun() { @sweep.begin(_ => @home.tile_places()) }
   match @sweep.next() {
     some(place) => @empty_tile(place)
-    none => for name in @sweep.end() { @close_request(name) }
+    none => @search.join(@sweep.end())
   }
 }
 
@@ -76,6 +77,88 @@ fn Worker.empty_tile(edit self, place: Place) {
   tile.withdraw(@sweep.scenes)
   @home.publish(place, tile)
   @schedule.empty_cells(place, @sweep.scenes)
+}
+
+fn Worker.search_next(edit self) {
+  if not @search.has_begun() {
+    @search.begin(withdrawn => {
+      @losses = Losses.load(@home, withdrawn)
+      if @losses.is_empty() { [] } else { @backlog.counts.keys() + @home.done_scenes() }
+    })
+  }
+
+  if @search.next() is some(name) {
+    // A scene that was in working/ may have settled since the search began.
+    if @backlog.has(name) { @compete_again(name) } else { @call_back(name) }
+    return
+  }
+
+  // A runner-up may have been asked for along with the scene, but just too late for that listing.
+  @take_requests(@home.requests())
+  @backlog.admit_held()
+  @losses = Losses.new()
+  for name in @search.end() { @close_request(name) }
+}
+
+// Returns a scene and the tiles where it covers an emptied cell, if there are any.
+fn Worker.runner_up(self, name: Str, tray: Tray) -> (Scene, Set<Place>)? {
+  scene = intake.load(@home, tray, name) catch scenes.Invalid { reason } {
+    if @home.has(tray, name) { log_left_out(name, tray, reason) }
+    return none
+  }
+
+  places = @losses.covered_by(@home, scene)
+  if places.is_empty() { none } else { (scene, places) }
+}
+
+fn Worker.call_back(edit self, name: Str) {
+  // Someone may have put a withdrawn scene's file back.
+  if @withdrawals.has(name) or @home.is_withdrawn(name) { return }
+  (scene, places) = @runner_up(name, :done) else return
+  arrival = Arrival { name, captured: scene.captured, cells: scene.cell_count(@home.tile_size) }
+  if arrival.cells > @backlog.max_cells {
+    log_left_out(name, :done, intake.too_many_cells(arrival.cells, @backlog.max_cells))
+  } else if @home.has(:working, name) {
+    log_left_out(name, :done, "another file in working/ has its name")
+  } else if @home.call_back(name, places) {
+    @backlog.hold(arrival)
+    Log.line(
+      "{name}: called back for {system.unquoted_line(places.size.with_noun("tile", "tiles"))}"
+    )
+  }
+}
+
+fn Worker.compete_again(edit self, name: Str) {
+  (scene, places) = @runner_up(name, :working) else return
+  @home.reopen(name, places)
+  room = @backlog.counts[name]
+  if room == 0 { return }
+  if scene.cell_count(@home.tile_size) != room {
+    return log_left_out(name, :working, "its file has changed")
+  }
+
+  for piece in scene.cut(name, @home.tile_size) {
+    if not places.has(piece.place) { continue }
+    @revive(piece)
+    @helpers.tend()
+  }
+}
+
+fn Worker.revive(edit self, take piece: Piece) {
+  job = Job { scene: piece.source.scene, place: piece.place }
+  if not @schedule.may_revive(job) { return }
+
+  // This can only happen if the file has been replaced by one that lies on other tiles.
+  area = @home.tile_size * @home.tile_size
+  if (@schedule.pieces_left(job.scene) + 1) * area > @backlog.counts[job.scene] {
+    return log(job, "left out, since its file has changed")
+  }
+
+  @schedule.revive(piece, place => @home.load_tile(place))
+}
+
+fn log_left_out(name: Str, tray: Tray, reason: Str) {
+  Log.line("{name}: stays in {tray.name}/, and isn't called back: {system.unquoted_line(reason)}")
 }
 
 fn Worker.close_request(edit self, name: Str) {

@@ -8,9 +8,11 @@ import ./contests { Outcome }
 import ./folder { Folder, Tray }
 import ./helpers { Ending, Helpers }
 import ./intake { Intake }
+import ./losses { Losses }
 import ./passes { Pass }
 import ./pieces { Piece, Place }
 import ./protocol
+import ./scenes { Scene }
 import ./schedule { HelperCount, Job, Schedule, Settled }
 import ./tiles
 
@@ -26,6 +28,8 @@ type Worker {
   retry_after: Duration,
   withdrawals: Map<Text, Tally> = Map(),  // The requests that aren't closed yet.
   sweep: Pass<Place> = Pass.new(),
+  search: Pass<Text> = Pass.new(),
+  losses: Losses = Losses.new(),  // Of the scenes that the search is for.
   trouble: Trouble = Trouble {},
 }
 
@@ -43,6 +47,7 @@ pub fn run(take home: Folder, take pool: Helpers, limits: Limits, until: Until) 
   claim never uses Folder.publish except [Worker.finish, Worker.empty_tile]
   claim never uses Folder.add_receipt except [Worker.finish]
   claim never uses Schedule.add except [Worker.enter]
+  claim never uses Schedule.revive except [Worker.revive]
   claim never uses Worker.enter except [Worker.take_up]
   claim never uses Backlog.release except [Worker.take_up, Worker.dispatch, Worker.stop_scene]
   claim never uses Folder.remove_copy except [Worker.line_up]
@@ -174,8 +179,10 @@ fn Worker.take_up(edit self, arrival: Arrival) {
 
   name = arrival.name
   if intake.judge(@home, name, @backlog.max_cells) is :accept(scene, found) and found == arrival {
+    recalled_for = @home.recalled_for(name)
     var cut = List<Piece>()
     for piece in scene.cut(name, @home.tile_size) {
+      if recalled_for is some(places) and not places.has(piece.place) { continue }
       if not @home.has_receipt(name, piece.place) { cut.push(piece) }
     }
 
