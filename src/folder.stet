@@ -41,9 +41,16 @@ pub fn Folder.open(top: Path, tile_size: TileSize?) -> Folder {
   // A worker that was killed may have left a tile or a move that isn't durable yet, and this one is
   // about to build on it. A move's target has to be synced before its source.
   io.sync("{top}/tiles")
+  was_calling_back = io.exists(calling_back_flag(top))
+  if was_calling_back { io.sync("{top}/working") }
   for tray in Tray.all.reversed() { io.sync("{top}/{tray.name}") }
+  if was_calling_back { io.remove(calling_back_flag(top)) }
   Folder { top, tile_size: settle_tile_size("{top}/grid.json", tile_size), lock }
 }
+
+// This file exists during a move from done/ to working/, to tell the next start which is the
+// target.
+fn calling_back_flag(top: Path) -> Path { "{top}/withdrawing/.calling-back" }
 
 // The first run fixes the size, since the tiles' names and contents depend on it.
 fn settle_tile_size(file: Path, asked: TileSize?) -> TileSize {
@@ -176,7 +183,10 @@ pub fn Folder.call_back(self, scene: Str, places: Set<Place>) -> Bool {
   @drop_receipts(scene)
   io.make_folders(@receipts(scene))
   @save_recall(scene, places)
-  @move(scene, :done, :working)
+  io.save(calling_back_flag(@top), [], durable: false)
+  was_there = @move(scene, :done, :working)
+  io.remove(calling_back_flag(@top), durable: false)
+  was_there
 }
 
 // Lets a scene in working/ compete for these tiles again, the next time that it's taken up.

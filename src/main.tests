@@ -1088,3 +1088,81 @@ test "a scene that's still taken up competes again, whether its piece was correc
     expect process.wait_for_exit(10m) == 0 and tile() == "AAAA" and tile("1_0") == "AAAa"
   })
 }
+
+// The bad scene b holds cells of two tiles. d is in done/. w is still in working/, with a receipt
+// for the first tile, and only d covers the second. k holds the one cell that b doesn't.
+fn prepare_withdrawal() {
+  send("d", Scene { ..scene(1, ".. ..", seconds: 1), x: 2 })
+  send("k", Scene { ..scene(9, ".", seconds: 1), x: 3 })
+  send("b", scene(5, ".... ....", seconds: 1))
+  _ = drain()
+  write_file("m/working/w.json", json.encode(scene(2, ".. ..", seconds: 1)))
+  write_file("m/receipts/w/0_0", "")
+  withdraw("b")
+}
+
+fn expect_no_harm_from_withdrawal() {
+  expect tile("0_0") is "BBBB" | "----" | "WWWW"
+  expect tile("1_0") is "BKBB" | "-K--" | "DKDD"
+  expect ["d", "k", "w"].all(name => not trays_of(name).is_empty())
+  if read_file("m/withdrawn/b.txt") is none {
+    expect read_file("m/withdraw/b.txt") is not none
+  } else {
+    expect not tile("0_0").contains("B") and not tile("1_0").contains("B")
+  }
+}
+
+test "whatever fails, a withdrawal harms no other cell, and the next start finishes it" {
+  set_time_limit(120s)
+  with_machine(() => {
+    prepare_withdrawal()
+
+    // Only the tiles know its name, and the next start mustn't take it for a typo.
+    remove_file("m/done/b.json")
+    _ = simulate(() => run_command("{command} --once"))
+    expect_no_harm_from_withdrawal()
+    if each(false, true) { power_loss() }
+    expect_no_harm_from_withdrawal()
+
+    resend_failed(["d", "w"])
+    _ = drain()
+    power_loss()
+    expect tile("0_0") == "WWWW" and tile("1_0") == "DKDD" and is_withdrawn("b")
+    expect ["d", "k", "w"].all(name => trays_of(name) == "done")
+  })
+}
+
+// A withdrawal in `prepare_withdrawal`'s folder has fewer file operations than this.
+const last_withdrawal_operation = 600
+
+test "a kill at any file operation of a withdrawal loses neither the request nor a runner-up" {
+  set_time_limit(120s)
+  with_machine(() => {
+    prepare_withdrawal()
+    operation = each(1..=last_withdrawal_operation)
+    (_, killed) = sim.pause_at_file_operation(
+      operation,
+      1m,
+      () => run_command("{command} --once"),
+      caller => sim.kill(caller),
+    )
+
+    if operation == last_withdrawal_operation { expect killed is none }
+    expect_no_harm_from_withdrawal()
+    _ = drain()
+    expect tile("0_0") == "WWWW" and tile("1_0") == "DKDD" and is_withdrawn("b")
+    expect trays_of("b") == "withdrawn" and trays_of("d") == "done"
+  })
+}
+
+test "a withdrawal that has begun is finished, even if its request is taken away" {
+  with_machine(() => {
+    prepare_withdrawal()
+    write_file("m/tiles/2_0.json", "torn")
+    expect drain(exit_code: 1).contains("is damaged") and not is_withdrawn("b")
+    remove_file("m/tiles/2_0.json")
+    remove_file("m/withdraw/b.txt")
+    expect drain().contains(`"b": withdrawn from 0 cells in 0 tiles`)
+    expect tile("0_0") == "WWWW" and tile("1_0") == "DKDD" and is_withdrawn("b")
+  })
+}
