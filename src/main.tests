@@ -8,6 +8,8 @@ import server/scenarios {
   becomes_true, power_loss, read_file, remove_file, run_command, set_disk_fault, start_command,
   wait, write_file,
 }
+import ./cells { Sky }
+import ./masks
 import ./samples { picture }
 import ./tile_files
 
@@ -1164,5 +1166,129 @@ test "a withdrawal that has begun is finished, even if its request is taken away
     remove_file("m/withdraw/b.txt")
     expect drain().contains(`"b": withdrawn from 0 cells in 0 tiles`)
     expect tile("0_0") == "WWWW" and tile("1_0") == "DKDD" and is_withdrawn("b")
+  })
+}
+
+test "scenes that are withdrawn together get no helper as each other's runners-up" {
+  with_machine(() => {
+    for (name, day) in [("a", 1), ("b", 2), ("c", 3)] { send(name, scene(day, ".. ..")) }
+    if each(true, false) { _ = drain() }
+    log = drain_while(5.25s, "", () => {
+      for name in ["b", "c"] { withdraw(name) }
+    }) + drain()
+
+    expect not starts(log).has(`"b" on tile 0_0`) and tile() == "AAAA"
+  })
+}
+
+test "a runner-up that was dropped during its wait comes back from done/ no sooner for it" {
+  with_machine(() => {
+    send("a", Scene { ..scene(1, ".. .."), outage_seconds: 1 })
+    process = start_command(command)
+    wait(5s)
+    send("b", scene(2, ".. .."))
+    expect becomes_true(1m, () => trays_of("a") == "done")
+    withdraw("b")
+    expect becomes_true(6m, () => tile() == "AAAA") and call_times()[1] >= 5m.ms()
+    process.signal(:term)
+    expect process.wait_for_exit(5s) == 143
+  })
+}
+
+test "during a long search, scenes are corrected, requests are taken and a signal is obeyed" {
+  set_time_limit(120s)
+  sim.set_max_delay(0ms)
+  with_machine(() => {
+    // Only writes are slow on this disk, so it's the many runners-up that take the time.
+    for i in 0..80 { write_file("m/done/old{i}.json", json.encode(scene(1, "."))) }
+    write_file("m/done/a.json", json.encode(scene(1, ".... ....")))
+    send("b", scene(2, ".. .."))
+    send("c", Scene { ..scene(2, ".. .."), x: 2 })
+    process = start_command(command)
+    wait(30s)
+    set_disk_fault(:slow(100ms))
+    withdraw("b")
+
+    // This runner-up is withdrawn before it has joined the line.
+    expect becomes_true(1m, () => trays_of("a") == "working") and tile() == "----"
+    withdraw("a")
+    withdraw("c")
+    send("n", Scene { ..scene(3, ".", seconds: 1), x: 4 })
+    expect becomes_true(20s, () => tile("1_0") == "----" and trays_of("n") == "done")
+    expect not is_withdrawn("b") and Exec.calls.size == 3
+
+    if each(true, false) {
+      expect becomes_true(5m, () => ["a", "b", "c"].all(name => is_withdrawn(name)))
+    }
+
+    process.signal(:term)
+    expect process.wait_for_exit(2s) == 143
+    set_disk_fault(:ok)
+    _ = drain()
+    expect ["a", "b", "c"].all(name => is_withdrawn(name)) and tile("1_0") == "----"
+    expect tile().starts_with("OLD") and tile().ends_with("---")
+  })
+}
+
+type Second = Int where 0 <= it < 12
+
+// A row of three cells. It's sent in one second, and may be withdrawn in another.
+data Delivery { x: Column, day: Day, skies: [Sky?; 3], sent_at: Second, withdrawn_at: Second? }
+
+fn Delivery.sky_at(self, x: Int) -> Sky? { try @skies.get(x - @x) }
+
+test "whenever scenes arrive and are withdrawn, each cell ends with the best view that's left" (
+  deliveries: [Delivery; 5],
+  helpers: Few,
+  has_little_room: Bool,
+  killed_at: Second?,
+) {
+  set_time_limit(120s)
+  with_machine(() => {
+    options = "{command} --helpers {helpers} --max-cells {if has_little_room { 8 } else { 99 }}"
+    var process = start_command(options)
+    for second in 0..12 {
+      for i, delivery in deliveries {
+        rough = delivery.skies[..].map(sky => masks.mark_of(sky)).utf8_lossy()
+        sent = Scene { ..scene(delivery.day, rough, seconds: 2), x: delivery.x }
+        if delivery.sent_at == second { send("{i}", sent) }
+        if delivery.withdrawn_at == second { withdraw("{i}") }
+      }
+
+      wait(1s)
+      if killed_at == second {
+        process.signal(:kill)
+        expect process.wait_for_exit(5s) == 137
+        process = start_command(options)
+      }
+    }
+
+    wait(30s)
+    process.signal(:term)
+    expect process.wait_for_exit(5s) == 143
+    left = deliveries[..].filter(delivery => delivery.withdrawn_at is none)
+    for x in 0..6 {
+      contents = read_file("m/tiles/{x / 2}_0.json")
+      shown = contents.map(text => {
+        (tile_files.decode(text, 2) catch e { panic("{e.reason}") }).cells[x % 2]
+      })
+
+      newest_clear = left.filter(other => other.sky_at(x) == :clear).map(other => other.day).max()
+      if shown is some(:filled(view)) {
+        source = deliveries[view.source.scene.to_int() else panic("it's a number")]
+        expect source.withdrawn_at is none and source.sky_at(x) == view.sky
+        expect newest_clear == if view.sky is :clear { some(source.day) } else { none }
+      } else {
+        expect left.all(other => other.sky_at(x) is none)
+      }
+    }
+
+    for i, delivery in deliveries {
+      expect if delivery.withdrawn_at is none {
+        trays_of("{i}") == "done"
+      } else {
+        is_withdrawn("{i}")
+      }
+    }
   })
 }
