@@ -56,7 +56,12 @@ pub fn Backlog.admit_held(edit self) {
   claim is_permutation(@line.items(), (old @line).items() + old @held) and @held.is_empty()
   claim identical(@counts, old @counts)
 
-  for arrival in @held { @line.push(arrival, Arrival.goes_before) }
+  for at, arrival in @held {
+    invariant is_permutation(@line.items(), (old @line).items() + @held[..at])
+
+    @line.push(arrival, Arrival.goes_before)
+  }
+
   @held.clear()
 }
 

@@ -13,6 +13,8 @@ pub type HelperCount = Int where it >= 1
 // Names a piece.
 pub data Job { scene: Text, place: Place }
 
+pub fn job_of(piece: Piece) -> Job { Job { scene: piece.source.scene, place: piece.place } }
+
 // A scene that has no pieces left. `has_failed` is true if one of them was given up.
 pub data Settled { scene: Text, has_failed: Bool }
 
@@ -68,9 +70,20 @@ pub type Schedule {
   claim every settled in @settled { @scenes.get(settled.scene)?.pieces_left == 0 }
 
   // Only an answer or a withdrawal changes a tile. Until then, a piece that may be needed is kept.
-  claim every method except [finish, withdraw, empty_cells] {
+  claim every method except [finish, withdraw, abandon, empty_cells] {
     loses_nothing((old self).contests, @contests)
   }
+
+  // No delay is cut short, even if its piece is dropped and a withdrawal brings it back.
+  claim every method except [finish, withdraw, abandon] { keeps_delays(old self, self) }
+
+spec fn Schedule.waits_until(self, job: Job) -> MonotonicTime {
+  @entrant(job)?.retry_at else delay_of(@dropped_delays, job)
+}
+
+spec fn keeps_delays(was: Schedule, now: Schedule) -> Bool {
+  every job: Job { was.waits_until(job) <= max(now.now, now.waits_until(job)) }
+}
 
 spec fn pieces_held(held: Map<Place, Contest>, scene: Str) -> Int {
   held.values().count(contest => contest.entrants.has(scene))
@@ -166,7 +179,11 @@ pub fn Schedule.add<E>(
 pub fn Schedule.revive<E>(edit self, take piece: Piece, load: fn(Place) -> Tile fails E) {
   require @pieces_left(piece.source.scene) > 0
 
-  job = Job { scene: piece.source.scene, place: piece.place }
+  claim if succeeds and (old self).may_revive(job_of(old piece)) {
+    @entrant(job_of(old piece))?.piece == old piece
+  }
+
+  job = job_of(piece)
   if not @may_revive(job) { return }
   if not @contests.has(job.place) { @contests[job.place] = Contest.new(load(job.place)) }
   @contests[job.place].add(piece, delay_of(@dropped_delays, job))
@@ -244,20 +261,36 @@ pub fn Schedule.withdraw(edit self, scene: Str) -> List<Job> {
 
   var out = List<Job>()
   if not @scenes.has(scene) { return out }
-  for place in @contests.keys() {
-    if not @contests[place].entrants.has(scene) { continue }
-    job = Job { scene, place }
-    @contests[place].drop_withdrawn(scene)
-    @changed.add(place)
-    if @busy.swap_remove(job) {
-      @abandoned.add(job)
-      out.push(job)
+  places = @contests.keys()
+  for at, place in places {
+    invariant every done in places[..at] { @entrant(Job { scene, place: done }) is none }
+    invariant every held: Place { @contests.get(held)?.tile == (old @contests).get(held)?.tile }
+    invariant every job: Job {
+      job.scene == scene or @entrant(job) == (old self).entrant(job)
     }
+
+    job = Job { scene, place }
+    if @abandon(job) { out.push(job) }
   }
 
   @settled.retain(settled => settled.scene != scene)
   @scenes.swap_remove(scene)
   out
+}
+
+// Drops a job's piece, if it has one, and returns whether its helper is out.
+fn Schedule.abandon(edit self, job: Job) -> Bool {
+  require @contests.has(job.place)
+  claim @entrant(job) is none
+  claim every other: Job { other == job or @entrant(other) == (old self).entrant(other) }
+  claim every held: Place { @contests.get(held)?.tile == (old @contests).get(held)?.tile }
+
+  if not @contests[job.place].entrants.has(job.scene) { return false }
+  @contests[job.place].drop_withdrawn(job.scene)
+  @changed.add(job.place)
+  is_out = @busy.swap_remove(job)
+  if is_out { @abandoned.add(job) }
+  is_out
 }
 
 // Forgets a withdrawn scene's job, whose helper has exited. Returns false for any other job.
@@ -312,7 +345,7 @@ pub fn Schedule.review(edit self) -> Review {
 
   var canceled = List<Job>()
   for place in @changed.keys() {
-    invariant loses_nothing(old @contests, @contests)
+    invariant loses_nothing(old @contests, @contests) and keeps_delays(old self, self)
     invariant every held, _ in @contests { (old @contests).has(held) }
 
     for scene in @review_tile(place) { canceled.push(Job { scene, place }) }
@@ -327,7 +360,8 @@ fn Schedule.review_tile(edit self, place: Place) -> List<Text> {
   claim every held, _ in @contests { (old @contests).has(held) }
 
   edit contest = @contests[place]
-  beaten = drop_beaten(edit contest, edit @dropped_delays, place, @now)
+  save_delays(edit @dropped_delays, place, contest, @now)
+  beaten = contest.drop_beaten()
   overtaken = cancel_overtaken(edit contest)
   update_offer(edit @offers, place, contest, @now)
   update_alarm(edit @alarms, place, contest, @now)
@@ -337,19 +371,42 @@ fn Schedule.review_tile(edit self, place: Place) -> List<Text> {
   overtaken
 }
 
-fn drop_beaten(
-  edit contest: Contest,
+// Remembers the delay of each piece that's about to be dropped.
+fn save_delays(
   edit delays: Map<Job, MonotonicTime>,
   place: Place,
+  contest: Contest,
   now: MonotonicTime,
-) -> List<Text> {
+) {
+  claim every job: Job {
+    delays.get(job) == (delay_if_dropped(job, place, contest, now) else (old delays).get(job))
+  }
+
   for scene, entrant in contest.entrants {
+    invariant every job: Job {
+      delays.get(job)
+        == if _rest.has(job.scene) {
+          (old delays).get(job)
+        } else {
+          delay_if_dropped(job, place, contest, now) else (old delays).get(job)
+        }
+    }
+
     if entrant.retry_at > now and not contests.would_improve(entrant.piece, contest.tile.cells) {
       delays[Job { scene, place }] = entrant.retry_at
     }
   }
+}
 
-  contest.drop_beaten()
+spec fn delay_if_dropped(
+  job: Job,
+  place: Place,
+  contest: Contest,
+  now: MonotonicTime,
+) -> MonotonicTime? {
+  entrant = try contest.entrants.get(job.scene)
+  is_dropped = job.place == place and contests.is_beaten(entrant.piece, contest.tile.cells)
+  if is_dropped and entrant.retry_at > now { entrant.retry_at } else { none }
 }
 
 fn cancel_overtaken(edit contest: Contest) -> List<Text> {

@@ -38,6 +38,13 @@ fn Worker.take_requests(edit self, names: [Text]) {
 }
 
 fn Worker.stop_scene(edit self, name: Str) {
+  // No other scene's room is freed, and this one's pieces go with its room.
+  claim every other, cells in (old @backlog).counts {
+    other == name or @backlog.counts.get(other) == cells
+  }
+
+  claim every place: Place { @schedule.entrant(Job { scene: name, place }) is none }
+
   for job in @schedule.withdraw(name) {
     @helpers.stop(job)
     log(job, "canceled")
@@ -47,6 +54,8 @@ fn Worker.stop_scene(edit self, name: Str) {
 }
 
 fn Worker.withdraw_until(edit self, deadline: MonotonicTime) {
+  claim if succeeds { Worker.finish never failed }
+
   while not @withdrawals.is_empty() and Clock.monotonic() < deadline and not tasks.is_canceled() {
     @keep_working()
     if @sweep.is_idle() { @search_next() } else { @sweep_next() }
@@ -62,10 +71,49 @@ fn Worker.sweep_next(edit self) {
 }
 
 fn Worker.empty_tile(edit self, place: Place) {
+  // What's published is the tile as it was, less just the cells of the withdrawn scenes.
+  claim before Folder.publish(_, at, published) {
+    at == place
+      and last Folder.load_tile(_, loaded) returned was
+      and loaded == place
+      and tiles.is_withdrawn_from((old @sweep).scenes, was.cells, published.cells)
+  }
+
+  // A cell is only emptied once that's on record, or a crash could lose its runners-up.
+  claim before Folder.publish(_, _, published) {
+    last Folder.load_tile returned was and every i, cell in was.cells {
+      published.cells.get(i) == cell
+        or any Folder.record_loss(_, _, at, marks) returned _ {
+          at == place and marks.get(i) == true
+        }
+    }
+  }
+
+  // It's only left as it is if it names none of them.
+  claim if succeeds {
+    Folder.publish returned _
+      or (last Folder.load_tile(_, loaded) returned was
+        and loaded == place
+        and tiles.is_withdrawn_from(@sweep.scenes, was.cells, was.cells))
+  }
+
+  // Those cells are gone from the schedule's copy too, so a later answer can't publish them again.
+  claim if succeeds and Folder.publish called {
+    tiles.is_withdrawn_from(@sweep.scenes, (old @schedule).shown(place), @schedule.shown(place))
+  }
+
   var tile = @home.load_tile(place)
   named = tile.scenes_among(@sweep.scenes)
   if named.is_empty() { return }
   for name in named {
+    invariant every i, cell in tile.cells {
+      if cell is :filled(view)
+          and named.has(view.source.scene)
+          and not _rest.has(view.source.scene) {
+        any Folder.record_loss(_, _, at, marks) returned _ { at == place and marks.get(i) == true }
+      }
+    }
+
     emptied = tile.cells_of(name)
     @home.record_loss(name, place, emptied)
     edit tally = @withdrawals[name]
@@ -145,7 +193,23 @@ fn Worker.compete_again(edit self, name: Str) {
 }
 
 fn Worker.revive(edit self, take piece: Piece) {
-  job = Job { scene: piece.source.scene, place: piece.place }
+  // The scene's pieces still fit in the room that it was given.
+  claim before Schedule.revive(plan, revived, _) {
+    (old @backlog).counts.get(revived.source.scene) is some(cells)
+      and (plan.pieces_left(revived.source.scene) + 1) * (old @home).tile_size
+          * (old @home).tile_size
+        <= cells
+  }
+
+  // A tile that the schedule takes up is the one that was published for its place.
+  claim every place: Place {
+    @schedule.shown(place) == (old @schedule).shown(place)
+      or any Folder.load_tile(_, loaded) returned tile {
+        loaded == place and tile.cells == @schedule.shown(place)
+      }
+  }
+
+  job = schedule.job_of(piece)
   if not @schedule.may_revive(job) { return }
 
   // This can only happen if the file has been replaced by one that lies on other tiles.

@@ -14,7 +14,7 @@ import ./pieces { Piece, Place }
 import ./protocol
 import ./scenes { Scene }
 import ./schedule { HelperCount, Job, Schedule, Settled }
-import ./tiles
+import ./tiles { Tile }
 
 // The inbox is listed and not watched, so that the folder can be on a network disk.
 const inbox_interval = 500ms
@@ -48,6 +48,8 @@ pub fn run(take home: Folder, take pool: Helpers, limits: Limits, until: Until) 
   claim never uses Folder.add_receipt except [Worker.finish]
   claim never uses Schedule.add except [Worker.enter]
   claim never uses Schedule.revive except [Worker.revive]
+  claim never uses Schedule.withdraw except [Worker.stop_scene]
+  claim never uses Tile.withdraw except [Worker.empty_tile]
   claim never uses Worker.enter except [Worker.take_up]
   claim never uses Backlog.release except [Worker.take_up, Worker.dispatch, Worker.stop_scene]
   claim never uses Folder.remove_copy except [Worker.line_up]
@@ -105,6 +107,8 @@ fn Worker.work(edit self, until: Until) {
 
 // Call this between the steps of a long chore. It takes up no scene.
 fn Worker.keep_working(edit self) {
+  claim if succeeds { Worker.finish never failed }
+
   @helpers.tend()
   @finish_ended()
   @dispatch()
