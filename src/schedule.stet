@@ -160,6 +160,7 @@ pub fn Schedule.add<E>(
       @entrant(Job { scene, place: added.place })?.piece == added
     }
 
+    invariant every job: Job { @waits_until(job) == (old self).waits_until(job) }
     invariant every held, contest in old @contests {
       @contests.has(held)
         and @contests[held].tile == contest.tile
