@@ -958,7 +958,7 @@ fn answer_late(name: Str, time: Duration) {
   ])
 }
 
-test "a withdrawn scene's helper is canceled, and counts until it exits, but its answer is ignored" {
+test "a withdrawn scene's helper counts until it exits, but its late answer is ignored" {
   with_machine(() => {
     answer_late("b", 8s)
     send("a", scene(1, ".. .."))

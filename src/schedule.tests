@@ -140,7 +140,7 @@ fn schedule_after_withdrawal(outcomes: [Outcome]) -> Schedule {
   schedule
 }
 
-test "a piece that was corrected or beaten competes again, and one that's still there is left alone" {
+test "a corrected or beaten piece competes again, and one that's still there is left alone" {
   var schedule =
     schedule_after_withdrawal(if each(true, false) { [:corrected(mask("####"))] } else { [] })
   expect schedule.pieces_left("a") == 2 and schedule.start_next() == job("a")
