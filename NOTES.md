@@ -1,13 +1,10 @@
 # Notes
 
 ## Open questions
-- **Should a scene that only gets "try later" give up its room?** It keeps it, since a scene counts
-  until it's done or failed. So one such piece can hold up the whole line, and with it the newer
-  scene that would beat that piece. Withdrawing it clears that.
-- **Is a copy of a scene that's waiting for room a "repeat"?** Not yet. Only a copy of one in done/
-  is, so this one stays in the inbox until the first has moved on.
-- **Does a withdrawal bring back a piece that was given up,** while its scene is still in working/?
-  Not in that run. It has had its three tries, and its scene is on its way to failed/.
+- **Should a higher revision's cloud take a cell that a lower one shows clear?** It doesn't. The
+  ticket says that the higher revision takes the cell, but rule 1 forbids that here. So the clear
+  view wins, whichever is corrected first. A delivery that mistook cloud for clear has to be
+  withdrawn.
 
 ## Rules that must always hold
 1. A clear cell is never replaced by a cloudy one or by an older clear one, whichever helper
@@ -25,16 +22,22 @@
 10. Once a request is in withdrawn/, no tile names that scene, however late a helper answers.
 11. A withdrawal makes no cell worse but those that named that scene.
 12. A crash at any point loses neither a request nor a runner-up. The next start finishes the job.
+13. A cell keeps its revision across restarts, even once that scene's file has been cleared out.
+14. Where no scene has a revision, revisions change no answer and no tile.
 
 ## Other rules
 - A tile names each cell's source, and holds no pixels. Helpers keep the corrected imagery, and a
   renderer follows the tile to it.
-- Cloud fills an empty cell, and is marked cloudy. Newer cloud replaces older cloud if its piece is
-  corrected anyway, but no helper is started for that.
-- Between two scenes of the same capture time and sky, the first to be corrected keeps the cell.
+- Cloud fills an empty cell, and is marked cloudy. Cloud that's newer, or of the same time and a
+  higher revision, replaces cloud if its piece is corrected anyway. No helper is started for that.
+- Between two scenes of the same capture time and sky, the higher revision takes the cell. If their
+  revisions are equal too, the first to be corrected keeps it.
+- A revision is written in plain digits, as `x` and `y` are. `2.0`, `"2"` and `null` are rejected.
 - A piece is worth the staleness that it takes off its cells, added up over those cells.
 - Clearing a cloudy or empty cell is worth a year of staleness, and no cell is worth more. Cloud in
-  an empty cell is worth one second. Between equal pieces, the newer scene goes first.
+  an empty cell is worth one second, and so is a clear cell that only gains a revision.
+- Between pieces of equal worth, and in the line for room, the newer capture goes first, and then
+  the higher revision.
 - A piece waits as a fallback while better ones, running or waiting, promise all its cells.
 - A rough mask is enough to overtake a running piece, which stays as a fallback.
 - After three cancels on a tile with no answer in between, its helpers are left to finish, so that
@@ -48,6 +51,7 @@
 - A helper that exits with 75 by itself hasn't failed, whatever it printed or left running. One that
   prints more than a mask has a second to exit, and is then stopped. Once it's been stopped for that
   or for its time limit, it has failed, even if it then exits with 75.
+- A scene that only gets "try later" keeps its room, even if that holds up the whole line.
 - A piece that waits for its next try holds back only worse pieces. One that promises just as much
   goes ahead, and the first to be corrected keeps the cells.
 - Time limits and the SIGKILL are checked between one file and the next. They can be late by the
@@ -63,7 +67,7 @@
 - A scene has arrived, and has a place in line, once the worker has seen it in the inbox. While a
   batch is taken in, the work goes on, but no scene is taken up until all of the batch is in line.
 - A file whose name is in working/ waits in the inbox until that scene has moved on, even if that
-  one is waiting for room.
+  one is waiting for room, and even if it's an exact copy. Only a copy of one in done/ is a repeat.
 - The inbox is read twice a second. Only regular files that end in .json count. One that doesn't
   parse is rejected once it has stayed the same for 10 seconds.
 - Once the worker has seen a request, it finishes it, even if the request's file is taken away. It
@@ -73,6 +77,8 @@
 - A withdrawn scene's helpers count toward `--helpers` until they've exited.
 - A runner-up only competes again on the tiles where its own footprint covers an emptied cell. A
   piece that had been dropped during a wait sits out the rest of it, and has three tries again.
+- A withdrawal doesn't bring back a piece that was given up in that run, even if its scene is still
+  in working/.
 - Runners-up from done/ only join the line when the search has found them all. A file there that
   exceeds `--max-cells` is only logged if it's a runner-up.
 - A request that comes during a search has its cells emptied before that search goes on.
