@@ -32,7 +32,7 @@
   higher revision, replaces cloud if its piece is corrected anyway. No helper is started for that.
 - Between two scenes of the same capture time and sky, the higher revision takes the cell. If their
   revisions are equal too, the first to be corrected keeps it.
-- A revision is written in plain digits, as `x` and `y` are. `2.0`, `"2"` and `null` are rejected.
+- A revision is read as `x` and `y` are. So `2.0` counts as 2, but `2e0` and `null` are rejected.
 - A piece is worth the staleness that it takes off its cells, added up over those cells.
 - Clearing a cloudy or empty cell is worth a year of staleness, and no cell is worth more. Cloud in
   an empty cell is worth one second, and so is a clear cell that only gains a revision.

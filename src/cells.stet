@@ -7,8 +7,11 @@ pub Sky is Json
 // What a scene shows of each cell of a tile, row by row. It's none outside the scene's footprint.
 pub type Mask = List<Sky?>
 
+// Which delivery of a capture a scene is. A reprocessed one has a higher number.
+pub type Revision = u32
+
 // Names a scene.
-pub data Source { scene: Text, captured: Moment }
+pub data Source { scene: Text, captured: Moment, revision: Revision }
 
 pub data View { sky: Sky, source: Frozen<Source> }
 

@@ -1,5 +1,5 @@
 // Short ways to write scenes and tiles in tests.
-import ./cells { Cell, Mask, Source }
+import ./cells { Cell, Mask, Revision, Source }
 import ./contests { Contest }
 import ./pieces { Piece, Place, Window }
 import ./tiles { Tile }
@@ -7,8 +7,8 @@ import ./tiles { Tile }
 // A reading of the monotonic clock.
 pub fn minute(count: Int) -> MonotonicTime { MonotonicTime.distant_past() + 1m * count }
 
-pub fn source(scene: Str, day: Int) -> Frozen<Source> {
-  Frozen.of(Source { scene, captured: Moment.epoch() + 24h * day })
+pub fn source(scene: Str, day: Int, revision: Revision = 0) -> Frozen<Source> {
+  Frozen.of(Source { scene, captured: Moment.epoch() + 24h * day, revision })
 }
 
 // Reads "." as clear and "#" as cloudy. Anything else is outside the footprint.

@@ -1,12 +1,19 @@
 // Reads a scene's file, and cuts the scene into pieces.
 import json { Json }
-import ./cells { Mask, Sky, Source }
+import ./cells { Mask, Revision, Sky, Source }
 import ./masks
 import ./pieces { Piece, Place, Window }
 import ./tiles { TileSize }
 
 // x and y are the mask's top left cell on the grid.
-pub type Scene { pub readonly captured: Moment, x: u32, y: u32, mask: Rows }
+pub type Scene {
+  pub readonly captured: Moment,
+  pub readonly revision: Revision = 0,
+  x: u32,
+  y: u32,
+  mask: Rows,
+}
+
 Scene is Json { is_saved = true }
 
 type Rows = List<Text>
@@ -84,13 +91,14 @@ pub fn Scene.cut(self, name: Str, size: TileSize) -> List<Piece> {
   claim every piece in result {
     piece.source.scene == name
       and piece.source.captured == @captured
+      and piece.source.revision == @revision
       and @is_shown_by(piece.rough, piece.place.column * size, piece.place.row * size, size)
   }
 
   // The pieces' tiles have no more cells than the scene counts for.
   claim result.size * size * size <= @cell_count(size)
 
-  source = Frozen.of(Source { scene: name, captured: @captured })
+  source = Frozen.of(Source { scene: name, captured: @captured, revision: @revision })
   var found = List<Piece>()
   columns = spans(@x, @mask[0].size, size)
   for down, (y, height) in spans(@y, @mask.size, size) {

@@ -55,6 +55,24 @@ test "a bad mask or position is refused" {
   expect parse(`{"x":0,"y":0,"mask":["."]}`) fails Invalid { .. }
 }
 
+fn revised(revision: Str) -> Text { file(0, 0, `["."], "revision": ` + revision) }
+
+test "a scene's revision is 0 unless it gives one" (revision: u32) {
+  expect parse(file(0, 0, `["."]`)).revision == 0
+  expect parse(revised("{revision}")).cut("a", 2)[0].source.revision == revision
+  expect parse(revised(each("4294967295", "4294967295.0"))).revision == 4294967295
+}
+
+test "any other revision is refused, with a reason that says so" {
+  bad = each("-1", "4294967296", "1".repeat(30), "1.5", "2e0", `"2"`, "null", "true", "[2]", `{}`)
+  _ = parse(revised(bad)) catch Invalid { reason } {
+    expect reason.contains("revision")
+    return
+  }
+
+  expect false
+}
+
 test "a scene may have fields of its own for the helpers" {
   expect parse(file(0, 0, `["."], "imagery": "a.tif"`)).cut("a", 2).size == 1
 }

@@ -1,15 +1,18 @@
 // A tile as it's published: a legend of sources, and each cell's position in that legend.
 import json { Json }
-import ./cells { Cell, Sky, Source, View }
+import ./cells { Cell, Revision, Sky, Source, View }
 import ./tiles { Tile, TileSize }
 
 data TileFile { size: TileSize, sources: List<Entry>, cells: List<Size?> }
-data Entry { scene: Text, captured: Moment, sky: Sky }
 TileFile is Json { is_saved = true }
+
+// A revision of 0 is left out.
+data Entry { scene: Text, captured: Moment, revision: Revision?, sky: Sky }
 
 pub data Damaged { reason: Text }
 
-// Whether the file gives this cell the right scene, capture time and sky, or null if it's empty.
+// Whether the file gives this cell the right scene, capture time, revision and sky, or null if it's
+// empty.
 spec fn names(sources: [Entry], position: Size?, cell: Cell) -> Bool {
   match cell {
     :empty => position is none
@@ -18,11 +21,24 @@ spec fn names(sources: [Entry], position: Size?, cell: Cell) -> Bool {
       and sources[at].sky == sky
       and sources[at].scene == source.scene
       and sources[at].captured == source.captured
+      and (sources[at].revision else 0) == source.revision
   }
 }
 
+fn Entry.of(sky: Sky, source: Source) -> Entry {
+  revision = if source.revision > 0 { some(source.revision) } else { none }
+  Entry { scene: source.scene, captured: source.captured, revision, sky }
+}
+
+fn Entry.source(self) -> Source {
+  Source { scene: @scene, captured: @captured, revision: @revision else 0 }
+}
+
 fn Entry.describes(self, sky: Sky, source: Source) -> Bool {
-  @captured == source.captured and @sky == sky and @scene == source.scene
+  @captured == source.captured
+    and (@revision else 0) == source.revision
+    and @sky == sky
+    and @scene == source.scene
 }
 
 fn TileFile.of(tile: Tile, size: TileSize) -> TileFile {
@@ -36,9 +52,7 @@ fn TileFile.of(tile: Tile, size: TileSize) -> TileFile {
       :filled(View { sky, source }) => {
         known = sources.find_where(entry => entry.describes(sky, source.value))
         positions.push(known else sources.size)
-        if known is none {
-          sources.push(Entry { scene: source.scene, captured: source.captured, sky })
-        }
+        if known is none { sources.push(Entry.of(sky, source.value)) }
       }
     }
   }
@@ -53,10 +67,7 @@ fn TileFile.tile(self) -> Tile {
       and every i in 0..@cells.size { names(@sources, @cells[i], result.cells[i]) }
   }
 
-  legend = @sources.map(entry => {
-    Cell.of(entry.sky, Frozen.of(Source { scene: entry.scene, captured: entry.captured }))
-  })
-
+  legend = @sources.map(entry => Cell.of(entry.sky, Frozen.of(entry.source())))
   var shown = List<Cell>()
   for position in @cells {
     match position {
