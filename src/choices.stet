@@ -17,13 +17,15 @@ const max_staleness = 24h * 365
 // So after this many cancels with no answer, a promise no longer overtakes a running piece.
 const patience = 3
 
-// How many seconds of staleness a view takes off a cell. Any improvement is worth at least one.
+// How many seconds of staleness a view takes off a cell. Any improvement is worth at least one,
+// which is all that a higher revision gets.
 fn worth(view: Grade, shown: Grade) -> Int {
   claim result >= 0 and (result > 0) == view.improves(shown)
 
   if not view.improves(shown) { return 0 }
   match (view, shown) {
-    (:clear(captured), :clear(stale)) => max(1, min(captured - stale, max_staleness).seconds())
+    (:clear(fresh), :clear(stale)) =>
+      max(1, min(fresh.captured - stale.captured, max_staleness).seconds())
     (:clear(_), _) => max_staleness.seconds()
     (:cloudy(_) | :empty, _) => 1
   }
@@ -34,7 +36,7 @@ spec fn is_no_worse(grades: [Grade], shown: [Cell]) -> Bool {
 }
 
 spec fn promises(piece: Piece, index: Int) -> Grade {
-  cells.grade_of(piece.rough.get(index) else none, piece.source.captured)
+  cells.grade_of(piece.rough.get(index) else none, piece.source.edition())
 }
 
 // What the tile would show if the chosen entrants all kept their promises.

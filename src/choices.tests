@@ -54,3 +54,22 @@ test "newer cloud doesn't overtake an older clear view" {
   contest.start("a")
   expect overtaken(contest).is_empty()
 }
+
+test "a higher revision overtakes a running piece, which comes back if it finds cloud" {
+  var contest = contest_of([piece("a", 1, "....")])
+  contest.start("a")
+  contest.add(piece("b", 1, "....", revision: 1))
+  expect overtaken(contest) == ["a"]
+  contest.cancel("a")
+  _ = contest.finish("a", :stopped)
+  expect next(contest) == "b"
+  correct(edit contest, "b", "..#.")
+  expect next(contest) == "a"
+}
+
+test "a cell that only gains a revision is worth one second, however many it gains" {
+  var contest = contest_of([piece("a", 1, "....")])
+  correct(edit contest, "a", "....")
+  contest.add(piece("b", 1, "...#", revision: each(1, 4294967295)))
+  expect best_offer(contest, minute(0))?.worth == 3
+}

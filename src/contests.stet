@@ -82,14 +82,14 @@ pub spec fn is_due(was: Entrant, outcome: Outcome, fate: Fate, now: Entrant?) ->
   }
 }
 
-// The tile is clear and at least as new wherever the piece looks clear, and has no hole for it.
+// The tile is clear and at least as recent wherever the piece looks clear, and has no hole for it.
 pub spec fn is_beaten(piece: Piece, shown: [Cell]) -> Bool {
   shown.size == piece.rough.size and every i in 0..shown.size {
     match piece.rough[i] {
       none => true
       some(:cloudy) => shown[i] is :filled(_)
       some(:clear) => shown[i] is :filled(View { sky: :clear, source: rival })
-        and rival.captured >= piece.source.captured
+        and rival.is_as_recent_as(piece.source.value)
     }
   }
 }

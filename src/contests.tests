@@ -22,6 +22,16 @@ test "newer cloud isn't worth a helper" {
   expect contest.drop_beaten() == ["b"]
 }
 
+test "only a higher revision is worth a helper, and not for cloud over cloud" {
+  var contest = contest_of([piece("a", 1, "..##", revision: 2)])
+  correct(edit contest, "a", "..##")
+  contest.add(piece("lower", 1, "..##", revision: 1))
+  contest.add(piece("equal", 1, "..##", revision: 2))
+  contest.add(piece("cloud", 1, "####", revision: 3))
+  contest.add(piece("higher", 1, ".###", revision: 3))
+  expect contest.drop_beaten() == ["lower", "equal", "cloud"]
+}
+
 test "a piece is given up at its third failure, and a cancel isn't one" {
   var contest = contest_of([piece("a", 1, "....")])
   for _ in 0..2 {

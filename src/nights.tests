@@ -12,10 +12,11 @@ import ./schedule { Job, Schedule }
 import ./tiles { Tile }
 
 type Day = Int where 0 <= it <= 4
+type Revision = Int where 0 <= it <= 2
 type Helpers = Int where 1 <= it <= 3
 
 // A scene covers two tiles of four cells each.
-data Scene { day: Day, rough: [Sky?; 8], truth: [Sky?; 8] }
+data Scene { day: Day, revision: Revision, rough: [Sky?; 8], truth: [Sky?; 8] }
 
 // The number picks one of the running helpers, or a scene to withdraw. A power cut may lose the
 // receipts.
@@ -51,8 +52,10 @@ type Night {
 
 fn time_of(day: Day) -> Moment { Moment.epoch() + 24h * day }
 
-fn is_clear_since(cell: Cell, day: Day) -> Bool {
-  cell is :filled(View { sky: :clear, source }) and source.captured >= time_of(day)
+fn is_clear_since(cell: Cell, scene: Scene) -> Bool {
+  cell is :filled(View { sky: :clear, source })
+    and (source.captured > time_of(scene.day)
+      or (source.captured == time_of(scene.day) and source.revision >= scene.revision))
 }
 
 fn Night.arrive(edit self, scene: Scene) {
@@ -64,7 +67,7 @@ fn Night.arrive(edit self, scene: Scene) {
 fn Night.cut(self, name: Str) -> List<Piece> {
   scene = @scenes[name]
   List.filled_by(2, column => Piece {
-    ..samples.piece(name, scene.day, "", column),
+    ..samples.piece(name, scene.day, "", column, u32(scene.revision)),
     rough: copy scene.rough[column * 4..][..4],
   })
 }
@@ -170,15 +173,14 @@ fn Night.publish(edit self, job: Job) {
   first = job.place.column * 4
   for i, cell in @schedule.tile(job.place).cells {
     if @published[first + i] is :filled(View { sky: :clear, source: earlier }) {
-      expect cell is :filled(View { sky: :clear, source: later })
-        and later.captured >= earlier.captured
+      expect is_clear_since(cell, @scenes[earlier.scene])
     }
 
     if cell is :filled(View { sky, source }) {
       scene = @scenes[source.scene]
       expect not @withdrawn.has(source.scene)
       expect scene.rough[first + i] is not none and scene.truth[first + i] == sky
-      expect source.captured == time_of(scene.day)
+      expect source.captured == time_of(scene.day) and source.revision == scene.revision
     }
 
     @published[first + i] = cell
@@ -188,7 +190,7 @@ fn Night.publish(edit self, job: Job) {
 fn Night.looks_useful(self, job: Job) -> Bool {
   scene = @scenes[job.scene]
   [0, 1, 2, 3].map(i => job.place.column * 4 + i).any(at => match scene.rough[at] {
-    some(:clear) => not is_clear_since(@published[at], scene.day)
+    some(:clear) => not is_clear_since(@published[at], scene)
     some(:cloudy) => @published[at] is :empty
     none => false
   })
@@ -253,7 +255,7 @@ fn play(helpers: Helpers, turns: [Turn]) {
       if night.has_failed[name] or scene.rough[at] is none or scene.truth[at] is none { continue }
       expect cell is not :empty
       if scene.rough[at] == :clear and scene.truth[at] == :clear {
-        expect is_clear_since(cell, scene.day)
+        expect is_clear_since(cell, scene)
       }
     }
   }
@@ -276,7 +278,13 @@ test "so does a long night, in which most rough masks are nearly right" (
   for _ in 0..90 {
     step: Step = match rng.below(30) {
       0..=4 => {
-        var scene = Scene { day: rng.below(5), rough: [none; 8], truth: [none; 8] }
+        var scene = Scene {
+          day: rng.below(5),
+          revision: rng.below(3),
+          rough: [none; 8],
+          truth: [none; 8],
+        }
+
         for at in 0..8 {
           scene.rough[at] = skies[rng.below(skies.size)]
           scene.truth[at] = if rng.below(5) == 0 {

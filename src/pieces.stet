@@ -34,4 +34,4 @@ pub spec fn is_in_footprint(found: [Sky?], piece: Piece) -> Bool {
 }
 
 // What the rough mask says that this piece would bring to a cell.
-pub fn Piece.promise(self, index: Int) -> Grade { cells.grade_of(@rough[index], @source.captured) }
+pub fn Piece.promise(self, index: Int) -> Grade { cells.grade_of(@rough[index], @source.edition()) }

@@ -1,7 +1,7 @@
 // Compares the choice of pieces with a plain model, which is written from NOTES.md and uses none of
 // the program's comparisons.
 import random
-import ./cells { Sky }
+import ./cells { Sky, Source }
 import ./choices { Offer }
 import ./contests { Contest, Entrant }
 import ./samples
@@ -9,22 +9,28 @@ import ./samples
 const year = 365 * 24 * 60 * 60
 
 // A greater view is a better one. `sky` is 2 for clear, 1 for cloud and 0 for nothing.
-data View { sky: Int, seconds: Int }
+data View { sky: Int, seconds: Int, revision: Int }
 View is Ordered
 
-fn view_of(sky: Sky?, captured: Moment) -> View {
-  seen = sky else return View { sky: 0, seconds: 0 }
-  View { sky: if seen is :clear { 2 } else { 1 }, seconds: captured.seconds() }
+const nothing = View { sky: 0, seconds: 0, revision: 0 }
+
+fn view_of(sky: Sky?, source: Source) -> View {
+  seen = sky else return nothing
+  View {
+    sky: if seen is :clear { 2 } else { 1 },
+    seconds: source.captured.seconds(),
+    revision: source.revision,
+  }
 }
 
 fn promise(entrant: Entrant, at: Int) -> View {
-  view_of(entrant.piece.rough[at], entrant.piece.source.captured)
+  view_of(entrant.piece.rough[at], entrant.piece.source.value)
 }
 
 // The best view of a cell, among the tile's own and those that the counted entrants promise.
 fn best_view(contest: Contest, at: Int, counts: fn(Entrant) -> Bool) -> View {
-  var best = View { sky: 0, seconds: 0 }
-  if contest.tile.cells[at] is :filled(shown) { best = view_of(shown.sky, shown.source.captured) }
+  var best = nothing
+  if contest.tile.cells[at] is :filled(shown) { best = view_of(shown.sky, shown.source.value) }
   for _, entrant in contest.entrants {
     if counts(entrant) and promise(entrant, at) > best { best = promise(entrant, at) }
   }
@@ -34,6 +40,7 @@ fn best_view(contest: Contest, at: Int, counts: fn(Entrant) -> Bool) -> View {
 
 fn gain(view: View, over: View) -> Int {
   match (view.sky, over.sky) {
+    (2, 2) if view.seconds == over.seconds => if view.revision > over.revision { 1 } else { 0 }
     (2, 2) => (view.seconds - over.seconds).clamp(0, year)
     (2, _) => year
     (1, 0) => 1
@@ -75,14 +82,18 @@ fn model_overtaken(contest: Contest, cancels: Int) -> List<Text> {
 // Some are the same, some are a day apart, and some are just under or over a year apart.
 const days = [0, 1, 2, 364, 366, 900]
 
-test "the piece that's offered, and those that are overtaken, are the model's" (seed: u32) {
+test "the piece that's offered, and those that are overtaken, are the model's" (
+  seed: u32,
+  has_revisions: Bool,
+) {
   var rng = random.new(seed), contest = samples.contest_of([]), cancels = 0
   var failed_at = Map<Text, Int>()
   for step in 0..40 {
     names = contest.entrants.keys()
     if names.is_empty() or rng.below(4) == 0 {
       marks = all_cells.map(_ => [".", "#", "-"][rng.below(3)]).join("")
-      contest.add(samples.piece("{step}", days[rng.below(days.size)], marks))
+      revision = if has_revisions { u32(rng.below(3)) } else { 0 }
+      contest.add(samples.piece("{step}", days[rng.below(days.size)], marks, revision: revision))
     } else {
       scene = names[rng.below(names.size)]
       match contest.entrants[scene].stage {

@@ -21,9 +21,9 @@ pub fn mask(marks: Str) -> Mask {
 }
 
 // A piece for a tile of 2 by 2 cells in the top row of the grid.
-pub fn piece(scene: Str, day: Int, marks: Str, column: Int = 0) -> Piece {
+pub fn piece(scene: Str, day: Int, marks: Str, column: Int = 0, revision: Revision = 0) -> Piece {
   Piece {
-    source: source(scene, day),
+    source: source(scene, day, revision),
     place: Place { column, row: 0 },
     tile_size: 2,
     window: Window { x: column * 2, y: 0, width: 2, height: 2 },

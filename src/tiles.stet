@@ -8,7 +8,8 @@ pub type TileSize = Int where 1 <= it <= 1024
 pub type Tile { pub readonly cells: List<Cell> }
   claim every method except [withdraw] { never_worse((old self).cells, @cells) }
 
-// A filled cell stays filled, and a clear cell is never replaced by a cloudy or an older one.
+// A filled cell stays filled, and a clear cell is never replaced by a cloudy one, an older one or a
+// lower revision.
 pub spec fn never_worse(was: [Cell], now: [Cell]) -> Bool {
   now.size == was.size and every i in 0..was.size {
     match was[i] {
@@ -16,7 +17,7 @@ pub spec fn never_worse(was: [Cell], now: [Cell]) -> Bool {
       :filled(View { sky: :cloudy, .. }) => now[i] is :filled(_)
       :filled(earlier) => now[i] is :filled(later)
         and later.sky is :clear
-        and later.source.captured >= earlier.source.captured
+        and later.source.is_as_recent_as(earlier.source.value)
     }
   }
 }
@@ -53,7 +54,8 @@ pub fn Tile.merge(edit self, source: Frozen<Source>, found: Mask) -> Size {
   // No clear view is wasted.
   claim every i in 0..found.size {
     if found[i] is some(:clear) {
-      @cells[i] is :filled(View { sky: :clear, source: kept }) and kept.captured >= source.captured
+      @cells[i] is :filled(View { sky: :clear, source: kept })
+        and kept.is_as_recent_as(source.value)
     }
   }
 
@@ -61,7 +63,7 @@ pub fn Tile.merge(edit self, source: Frozen<Source>, found: Mask) -> Size {
   cloudy = Cell.of(:cloudy, source)
   var replaced: Size = 0
   for i, sky in found {
-    if cells.grade_of(sky, source.captured).beats(@cells[i].grade()) {
+    if cells.grade_of(sky, source.edition()).beats(@cells[i].grade()) {
       @cells[i] = if sky is some(:clear) { clear } else { cloudy }
       replaced += 1
     }
