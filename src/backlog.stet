@@ -1,13 +1,16 @@
 // The scenes in working/, each of which is taken up or waits in line for room. Only those that are
 // taken up have their pieces and tiles in memory.
+import ./cells { Revision }
 
 pub type CellLimit = Int where it >= 1
 
 // What's remembered of a scene while it waits. `cells` is what it will count for.
-pub data Arrival { name: Text, captured: Moment, cells: Size }
+pub data Arrival { name: Text, captured: Moment, revision: Revision, cells: Size }
 
 pub fn Arrival.goes_before(self, other: Arrival) -> Bool {
-  @captured > other.captured or (@captured == other.captured and @name < other.name)
+  if @captured != other.captured { return @captured > other.captured }
+  if @revision != other.revision { return @revision > other.revision }
+  @name < other.name
 }
 
 pub type Backlog {

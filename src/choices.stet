@@ -1,11 +1,11 @@
 // Decides which of a tile's pieces deserve a helper, going by their rough masks. A wrong choice
 // here wastes time, but can't harm the tile or lose a piece.
-import ./cells { Cell, Grade }
+import ./cells { Cell, Edition, Grade }
 import ./contests { Contest, Entrant }
 import ./pieces { Piece }
 
 // A piece that's ready for a helper, and what it would add to the picture.
-pub data Offer { worth: Int, captured: Moment, scene: Text }
+pub data Offer { worth: Int, edition: Edition, scene: Text }
 
 // The greater offer goes first. The fields after `worth` break ties.
 pub Offer is Ordered
@@ -149,7 +149,7 @@ pub fn best_offer(contest: Contest, now: MonotonicTime) -> Offer? {
     if not leads(entrant.piece, expected, best) { continue }
     var total = 0
     for i, grade in expected { total += worth(entrant.piece.promise(i), grade) }
-    offer = Offer { worth: total, captured: entrant.piece.source.captured, scene }
+    offer = Offer { worth: total, edition: entrant.piece.source.edition(), scene }
     if chosen is some(rival) and rival > offer { continue }
     chosen = offer
   }

@@ -3,6 +3,7 @@ import io
 import ./backlog { Arrival, CellLimit }
 import ./folder { Folder, Tray }
 import ./scenes { Invalid, Scene }
+import ./tiles { TileSize }
 
 pub type Verdict = accept(Scene, Arrival) | repeat | reject(Text)
 
@@ -41,6 +42,7 @@ pub fn judge(home: Folder, name: Str, max_cells: CellLimit) -> Verdict {
   claim if succeeds and result is :accept(scene, arrival) {
     arrival.name == name
       and arrival.captured == scene.captured
+      and arrival.revision == scene.revision
       and arrival.cells == scene.cell_count(home.tile_size)
       and arrival.cells <= max_cells
   }
@@ -56,9 +58,18 @@ pub fn judge(home: Folder, name: Str, max_cells: CellLimit) -> Verdict {
   if home.has(:done, name) or home.has(:failed, name) { return :reject(name_is_taken) }
   if scene.is_from_future(Clock.now()) { return :reject("its capture time is in the future") }
 
-  arrival = Arrival { name, captured: scene.captured, cells: scene.cell_count(home.tile_size) }
+  arrival = arrival_of(name, scene, home.tile_size)
   if arrival.cells > max_cells { return :reject(too_many_cells(arrival.cells, max_cells)) }
   :accept(scene, arrival)
+}
+
+pub fn arrival_of(name: Str, scene: Scene, size: TileSize) -> Arrival {
+  Arrival {
+    name,
+    captured: scene.captured,
+    revision: scene.revision,
+    cells: scene.cell_count(size),
+  }
 }
 
 // Fails with Invalid if the file is at fault, and not the disk.

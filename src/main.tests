@@ -18,6 +18,7 @@ with scenarios
 // A scene's file. The fake helper takes its orders from the fields after `mask`.
 data Scene is Json {
   captured: Text,
+  revision: Int? = none,
   x: Int = 0,
   y: Int = 0,
   mask: List<Text>,
@@ -241,6 +242,7 @@ test "a signal stops a worker that's sitting out a wait, and a restart forgets t
 type Column = Int where 0 <= it <= 3
 type Day = Int where 1 <= it <= 4
 type Few = Int where 1 <= it <= 4
+type Revision = Int where 0 <= it <= 2
 type UnderTenMinutes = Int where 1 <= it < 600
 
 data Strip { x: Column, width: Few, day: Day }
@@ -268,7 +270,15 @@ test "no outage of under ten minutes fails a scene, or leaves a cell stale" (
 }
 
 // A clear rectangle. Each is put on tiles of its own.
-data Patch { x: Column, y: Column, width: Few, height: Few, day: Day, is_left_in_working: Bool }
+data Patch {
+  x: Column,
+  y: Column,
+  width: Few,
+  height: Few,
+  day: Day,
+  revision: Revision?,
+  is_left_in_working: Bool,
+}
 
 fn Patch.cells(self) -> Int {
   var touched = Set<(Int, Int)>()
@@ -292,13 +302,19 @@ test "scenes are taken up newest first, as many at a time as --max-cells has roo
     var line = List<Int>()
     for i, patch in patches {
       rough = (".".repeat(patch.width) + " ").repeat(patch.height)
-      sent = Scene { ..scene(patch.day, rough, seconds: 60), x: patch.x, y: patch.y + i * 10 }
+      sent = Scene {
+        ..scene(patch.day, rough, seconds: 60),
+        revision: patch.revision,
+        x: patch.x,
+        y: patch.y + i * 10,
+      }
+
       tray = if patch.is_left_in_working { "working" } else { "inbox" }
       write_file("m/{tray}/{i}.json", json.encode(sent))
       if patch.cells() <= room { line.push(i) }
     }
 
-    line.sort_by(i => (-patches[i].day, i))
+    line.sort_by(i => (-patches[i].day, -(patches[i].revision else 0), i))
     process = start_command("{command} --once --helpers 99 --max-cells {room}")
     wait(30s)
     var next = 0
@@ -1290,5 +1306,20 @@ test "whenever scenes arrive and are withdrawn, each cell ends with the best vie
         is_withdrawn("{i}")
       }
     }
+  })
+}
+
+fn revised(revision: Int, sent: Scene) -> Scene { Scene { ..sent, revision } }
+
+test "the highest revision goes first, and withdrawing it brings back the next highest" {
+  with_machine(() => {
+    limits = each("", "--max-cells 4")
+    for (name, revision) in [("a", 0), ("b", 2), ("c", 1), ("d", 10)] {
+      send(name, revised(revision, scene(1, ".. ..")))
+    }
+
+    expect starts(drain(limits)) == [`"d" on tile 0_0`] and tile() == "DDDD"
+    withdraw("d")
+    expect starts(drain(limits)) == [`"b" on tile 0_0`] and tile() == "BBBB"
   })
 }

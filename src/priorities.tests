@@ -62,10 +62,12 @@ fn model_offer(contest: Contest, delayed: Set<Text>) -> Offer? {
 
     leads = all_cells.any(at => gains[at] > 0 and is_unrivaled(contest, entrant, at))
     if entrant.stage is not :waiting or delayed.has(scene) or not leads { return none }
-    some(Offer { worth: gains.sum(), captured: entrant.piece.source.captured, scene })
+    some(Offer { worth: gains.sum(), edition: entrant.piece.source.edition(), scene })
   })
 
-  offers.max_by(offer => (offer.worth, offer.captured.seconds(), offer.scene[..]))
+  offers.max_by(offer => {
+    (offer.worth, offer.edition.captured.seconds(), offer.edition.revision, offer.scene[..])
+  })
 }
 
 fn model_overtaken(contest: Contest, cancels: Int) -> List<Text> {

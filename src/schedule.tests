@@ -15,6 +15,16 @@ test "the free helpers go to the most valuable pieces of any tile" {
   expect schedule.start_next() is none
 }
 
+test "between pieces of equal worth, it's the newer capture first, and then the higher revision" {
+  var schedule = Schedule.new(4)
+  for column, (name, day, revision) in [("d", 1, 0), ("b", 1, 9), ("a", 2, 0), ("c", 1, 2)] {
+    schedule.add(name, [piece(name, day, "....", column, u32(revision))], _ => Tile.empty(2))
+  }
+
+  _ = schedule.review()
+  for name in ["a", "b", "c", "d"] { expect schedule.start_next()?.scene == name }
+}
+
 test "an overtaken piece is canceled, holds its helper until it exits, and is revived by cloud" {
   var schedule = Schedule.new(1)
   schedule.arrive("a", 1, ["...."])

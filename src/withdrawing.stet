@@ -163,7 +163,7 @@ fn Worker.call_back(edit self, name: Str) {
   // Someone may have put a withdrawn scene's file back.
   if @withdrawals.has(name) or @home.is_withdrawn(name) { return }
   (scene, places) = @runner_up(name, :done) else return
-  arrival = Arrival { name, captured: scene.captured, cells: scene.cell_count(@home.tile_size) }
+  arrival = intake.arrival_of(name, scene, @home.tile_size)
   if arrival.cells > @backlog.max_cells {
     log_left_out(name, :done, intake.too_many_cells(arrival.cells, @backlog.max_cells))
   } else if @home.has(:working, name) {
