@@ -1249,8 +1249,16 @@ test "during a long search, scenes are corrected, requests are taken and a signa
 type Second = Int where 0 <= it < 12
 
 // A row of three cells. It's sent in one second, and may be withdrawn in another.
-data Delivery { x: Column, day: Day, skies: [Sky?; 3], sent_at: Second, withdrawn_at: Second? }
+data Delivery {
+  x: Column,
+  day: Day,
+  revision: Revision?,
+  skies: [Sky?; 3],
+  sent_at: Second,
+  withdrawn_at: Second?,
+}
 
+fn Delivery.rank(self) -> (Int, Int) { (@day, @revision else 0) }
 fn Delivery.sky_at(self, x: Int) -> Sky? { try @skies.get(x - @x) }
 
 test "whenever scenes arrive and are withdrawn, each cell ends with the best view that's left" (
@@ -1266,7 +1274,12 @@ test "whenever scenes arrive and are withdrawn, each cell ends with the best vie
     for second in 0..12 {
       for i, delivery in deliveries {
         rough = delivery.skies[..].map(sky => masks.mark_of(sky)).utf8_lossy()
-        sent = Scene { ..scene(delivery.day, rough, seconds: 2), x: delivery.x }
+        sent = Scene {
+          ..scene(delivery.day, rough, seconds: 2),
+          revision: delivery.revision,
+          x: delivery.x,
+        }
+
         if delivery.sent_at == second { send("{i}", sent) }
         if delivery.withdrawn_at == second { withdraw("{i}") }
       }
@@ -1289,11 +1302,12 @@ test "whenever scenes arrive and are withdrawn, each cell ends with the best vie
         (tile_files.decode(text, 2) catch e { panic("{e.reason}") }).cells[x % 2]
       })
 
-      newest_clear = left.filter(other => other.sky_at(x) == :clear).map(other => other.day).max()
+      newest_clear =
+        left.filter(other => other.sky_at(x) == :clear).map(other => other.rank()).max()
       if shown is some(:filled(view)) {
         source = deliveries[view.source.scene.to_int() else panic("it's a number")]
         expect source.withdrawn_at is none and source.sky_at(x) == view.sky
-        expect newest_clear == if view.sky is :clear { some(source.day) } else { none }
+        expect newest_clear == if view.sky is :clear { some(source.rank()) } else { none }
       } else {
         expect left.all(other => other.sky_at(x) is none)
       }
@@ -1321,5 +1335,40 @@ test "the highest revision goes first, and withdrawing it brings back the next h
     expect starts(drain(limits)) == [`"d" on tile 0_0`] and tile() == "DDDD"
     withdraw("d")
     expect starts(drain(limits)) == [`"b" on tile 0_0`] and tile() == "BBBB"
+  })
+}
+
+test "overlapping revisions give the same tile whichever helper finishes first" {
+  with_machine(() => {
+    send("a", scene(1, ".. ..", seconds: each(5, 20)))
+    send("b", revised(1, scene(1, "-. ..", truth: "-. #.")))
+    _ = drain()
+    expect tile() == "ABAB" and trays_of("a") == "done"
+  })
+}
+
+test "whatever fails, a cell keeps its revision, even once its scene's file is cleared out" {
+  set_time_limit(120s)
+  with_machine(() => {
+    send("a", revised(1, scene(1, ".. ..", seconds: 1)))
+    _ = drain()
+    send("b", revised(3, scene(1, ".. .-", seconds: 1)))
+    _ = simulate(() => run_command("{command} --once"))
+    expect tile() is "AAAA" | "BBBA"
+    resend_failed(["b"])
+    _ = drain()
+    power_loss()
+    for name in ["a", "b"] { remove_file("m/done/{name}.json") }
+
+    send("c", revised(2, scene(1, ".. ..", seconds: 1)))
+    expect drain().contains("replaced 1 cell") and tile() == "BBBC"
+  })
+}
+
+test "a scene with a bad revision is rejected, and the log says why" {
+  with_machine(() => {
+    send("a", revised(each(-1, 1 << 32), scene(1, ".. ..")))
+    expect drain(exit_code: 3).contains(`"a": rejected: "revision": must be 0 to 4294967295`)
+    expect trays_of("a") == "rejected" and tile() == "----"
   })
 }
