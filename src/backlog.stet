@@ -8,6 +8,9 @@ pub type CellLimit = Int where it >= 1
 pub data Arrival { name: Text, captured: Moment, revision: Revision, cells: Size }
 
 pub fn Arrival.goes_before(self, other: Arrival) -> Bool {
+  claim result
+    == ((@captured, @revision, other.name[..]) > (other.captured, other.revision, @name[..]))
+
   if @captured != other.captured { return @captured > other.captured }
   if @revision != other.revision { return @revision > other.revision }
   @name < other.name

@@ -73,6 +73,20 @@ pub spec fn Cell.merged(self, sky: Sky?, source: Frozen<Source>) -> Cell {
   self
 }
 
+// Under the same sky, the higher revision of one capture takes the cell, and an equal one doesn't.
+pub proof fn higher_revision_wins(sky: Sky, holder: Frozen<Source>, rival: Frozen<Source>) {
+  require holder.captured == rival.captured
+  claim Cell.of(sky, holder).merged(sky, rival)
+    == Cell.of(sky, if rival.revision > holder.revision { rival } else { holder })
+}
+
+// Between different capture times, revisions play no part.
+pub proof fn newer_capture_wins(sky: Sky, holder: Frozen<Source>, rival: Frozen<Source>) {
+  require holder.captured != rival.captured
+  claim Cell.of(sky, holder).merged(sky, rival)
+    == Cell.of(sky, if rival.captured > holder.captured { rival } else { holder })
+}
+
 // Two helpers leave the same cell whichever finishes first, if their times or revisions differ.
 pub proof fn order_is_ignored(
   cell: Cell,

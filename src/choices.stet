@@ -21,6 +21,9 @@ const patience = 3
 // which is all that a higher revision gets.
 fn worth(view: Grade, shown: Grade) -> Int {
   claim result >= 0 and (result > 0) == view.improves(shown)
+  claim if view is :clear(fresh) and shown is :clear(stale) and fresh.captured == stale.captured {
+    result == if fresh.revision > stale.revision { 1 } else { 0 }
+  }
 
   if not view.improves(shown) { return 0 }
   match (view, shown) {

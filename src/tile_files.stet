@@ -44,6 +44,7 @@ fn Entry.describes(self, sky: Sky, source: Source) -> Bool {
 fn TileFile.of(tile: Tile, size: TileSize) -> TileFile {
   claim result.size == size and result.cells.size == tile.cells.size
   claim every i in 0..tile.cells.size { names(result.sources, result.cells[i], tile.cells[i]) }
+  claim every entry in result.sources { entry.revision != 0 }
 
   var sources = List<Entry>(), positions = List<Size?>()
   for cell in tile.cells {
