@@ -76,3 +76,73 @@ README.md or NOTES.md allows each of these. Each was tried, and could hurt.
   becomes U+10FEE9. The worker can still withdraw it, but a renderer won't find it by that name.
 - Once in the random nights, a start right after a SIGKILL said that another worker was using the
   folder. It didn't recur in 60 tries.
+
+## 2027-01-09, a second review, of 4785441
+The code is the same, and this looked where the first review didn't:
+- Power cuts, in simulation: at each file operation of two withdrawals among arrivals, a repeat and
+  a revision, and 3,000 runs with three kills or cuts in a row. Each ended with the right tiles.
+- 1,187 runs of the built program, with a disk error, a full disk, a denied open or a SIGKILL at one
+  system call. The next start mended all but four, each of which was denied a scene's file and
+  logged that.
+- Unreadable files, a folder replaced while in use, a log that's closed or full, too few file
+  descriptors, `nohup`, a suspended worker, and helpers that use process pools or signal their
+  group.
+- Every ASCII character that a name can have, capture times from the year 0 and under a millisecond
+  apart, 100 MB of extra fields, a scene of 160,000 tiles (its first 2,000 pieces), a withdrawal
+  over 200 overlapping scenes, and 8,000 scenes through one worker, which stayed under 8 MB.
+
+No real power cut or network disk was tried.
+
+### Bugs
+Scenes `a` and `w` are as above, and each run has `--tile-size 2`.
+
+**1. If the folder is replaced by a copy, a second worker gets in, and an older clear view replaces
+a newer one.**
+- Input: the helper is `case $1 in */old.json) sleep 3;; esac; cat`. Send `a` as `old.json`, and
+  start a worker on `m` without `--once`. A second later, run
+  `cp -a m m.new; mv m m.old; mv m.new m`, send `w` as `new.json`, and start another worker on `m`.
+- Right: only one of them goes on writing in `m`, and the cells end with `new`. NOTES.md says that
+  only one worker can use a folder at a time, and rule 1 forbids the older view. Without the copy,
+  the second is refused.
+- Seen, in 9 tries of 10: both run. The tile shows `new`, clear from July, and then `old`, clear
+  from June. Both scenes are in done/, so `new` gets no other turn, and neither log has a warning.
+  In the tenth, the second worker exited with 1 over a missing receipt. The cells also go back to
+  `old` if `m` is a link that's switched to the copy, as in a move to a larger disk. And they do
+  with one worker alone, if the folder that's put in place already shows `new`.
+
+**2. A repeat of a scene that's unreadable in done/ stops every run.** This is the first review's
+bug 1 (ii), but it needs no link.
+- Input: run `a`, and then `chmod 0 done/a.json`. Send `a` again, along with a scene `b` at `x` 2.
+  Run `--once` without root's right to read any file.
+- Right: the repeat is rejected or left aside, and `b` is corrected. An unreadable file holds up
+  nothing else when it's in the inbox, or when a withdrawal finds it in done/.
+- Seen: it exits with 1, saying `done/a.json": access is denied`, and so does the next start. `b`
+  stays in the inbox.
+
+### For the owner to decide
+README.md or NOTES.md allows each of these. Each was tried, and could hurt.
+- **Should a helper's own processes get a moment to exit?** A correct Python helper that maps its
+  rows through `with multiprocessing.get_context("forkserver").Pool(2)` prints the mask and exits
+  with 0. It fails with "it left a process running", and 10 scenes of 10 went to failed/. With
+  `"spawn"`, 9 did. A bash helper that logs by `exec 2> >(cat >>log)` failed 4 of its 14 tries. Only
+  NOTES.md gives this rule, so a helper's author who reads README.md won't know of it.
+- **Should a scene that's kept as `NAME.2.json` come back under that name?** Withdraw `a`, and let
+  its supplier send it twice more. Then try again, as README.md says, by `mv rejected/* inbox`. The
+  withdrawn imagery fills its cells again as `a.2`, though `a` is still barred. Likewise, if a scene
+  was accepted as `a.2` in that way, withdrawing `a` logs "withdrawn from 0 cells", exits with 0 and
+  leaves it showing.
+- **Should "already withdrawn" be checked against the tiles?** Put `a.txt` in withdrawn/ by mistake,
+  which is one letter from withdraw/, and then put it in the right place. The real request is
+  removed as "already withdrawn", the exit code is 0, and the tile still shows `a`, against rule 10.
+- **Should later requests put off an earlier one's refilling for as long as they keep coming?** With
+  25,600 tiles, one request had its cells refilled in 1.3 s. When another followed each second for
+  a minute, the first one's cells were empty, and its request open, for 61 s.
+- **Should a runner-up that can't be read just then get another chance?** It's logged once, the
+  request is closed and the exit code is 0. If it was only denied for a moment, a later run still
+  leaves a worse view in its cells. A scene in done/ from before revisions, whose helper used a
+  field such as `"revision": "r1"`, is passed over in the same way.
+
+### Also noticed
+- A folder that something else makes in withdrawing/, such as a NAS's `@eaDir`, is taken for a
+  request. It's removed, its name is barred, and `--once` exits with 3.
+- A FOLDER of `m/.` is refused as an invalid path, though `.`, `m/` and `m/../n` work.
