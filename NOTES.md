@@ -1,10 +1,7 @@
 # Notes
 
 ## Open questions
-- **Should a higher revision's cloud take a cell that a lower one shows clear?** It doesn't. The
-  ticket says that the higher revision takes the cell, but rule 1 forbids that here. So the clear
-  view wins, whichever is corrected first. A delivery that mistook cloud for clear has to be
-  withdrawn.
+None.
 
 ## Rules that must always hold
 1. A clear cell is never replaced by a cloudy one or by an older clear one, whichever helper
@@ -24,6 +21,7 @@
 12. A crash at any point loses neither a request nor a runner-up. The next start finishes the job.
 13. A cell keeps its revision across restarts, even once that scene's file has been cleared out.
 14. Where no scene has a revision, revisions change no answer and no tile.
+15. A higher revision's cloud never takes a clear cell, whichever is corrected first.
 
 ## Other rules
 - A tile names each cell's source, and holds no pixels. Helpers keep the corrected imagery, and a
