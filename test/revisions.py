@@ -107,7 +107,7 @@ def withdrawing_the_highest_brings_back_the_next():
 
 
 def a_negative_revision_is_rejected():
-    put("inbox/a", revision=-1)
+    put("working/a", revision=-1)
     ran, log = drain(exit_code=3)
     assert ran == [] and "revision" in log and os.listdir("m/rejected") == ["a.json"]
 
@@ -124,7 +124,7 @@ for case in [
     a_negative_revision_is_rejected,
 ]:
     print(case.__name__, flush=True)
-    for folder in ["inbox", "done", "tiles", "withdraw"]:
+    for folder in ["inbox", "working", "done", "tiles", "withdraw"]:
         os.makedirs(f"{top}/{case.__name__}/m/{folder}")
     os.chdir(f"{top}/{case.__name__}")
     case()
