@@ -22,6 +22,7 @@ None.
 13. A cell keeps its revision across restarts, even once that scene's file has been cleared out.
 14. Where no scene has a revision, revisions change no answer and no tile.
 15. A higher revision's cloud never takes a clear cell, whichever is corrected first.
+16. Replacing the folder under a worker never puts an older clear view over a newer one.
 
 ## Other rules
 - A tile names each cell's source, and holds no pixels. Helpers keep the corrected imagery, and a

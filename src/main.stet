@@ -4,6 +4,7 @@ import cli
 import exec
 import io
 import sockets
+import ./anchor { Anchor }
 import ./backlog { CellLimit }
 import ./folder { Folder }
 import ./helpers { Helpers }
@@ -15,6 +16,7 @@ import ./worker
 // or starts a helper.
 claim never uses files except [
   files.read,
+  Anchor.subfolder,
   Folder.open,
   Folder.move,
   Folder.remove_copy,
@@ -26,6 +28,22 @@ claim never uses files except [
   Folder.reopen,
   Folder.close_withdrawal,
   Folder.remove_request,
+  exec.start,
+]
+
+// No file is changed by its path, which may have come to lead into another folder.
+claim never uses files except [
+  files.read,
+  Anchor.open,
+  Anchor.subfolder,
+  io.Folder.lock,
+  io.Folder.make_folders,
+  io.Folder.save,
+  io.Folder.rename,
+  io.Folder.rename_new,
+  io.Folder.remove,
+  io.Folder.remove_tree,
+  io.Folder.sync,
   exec.start,
 ]
 

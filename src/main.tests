@@ -693,7 +693,7 @@ test "a scene that replaces another as that is being taken in is the one that's 
 }
 
 // A run of one small scene has fewer file operations than this.
-const last_operation = 200
+const last_operation = 400
 
 test "whenever a file in the inbox is replaced, the tiles show the scene that's in done/" {
   set_time_limit(120s)
@@ -1395,7 +1395,7 @@ fn copy_folder(from: Path, to: Path) {
 type Replacement = by_a_copy | by_a_switched_link | by_nothing
 
 // The run in the next test has fewer file operations than this.
-const last_busy_operation = 700
+const last_busy_operation = 850
 
 type BusyOperation = Int where 1 <= it <= last_busy_operation
 
@@ -1437,6 +1437,12 @@ fn replace_folder_at(operation: BusyOperation, replacement: Replacement) {
     io.rename("old", "m")
   } else {
     expect contents_below("m") == as_replaced
+  }
+
+  // `read_file` follows no link.
+  if replacement is :by_a_switched_link {
+    io.remove("m")
+    io.rename("new", "m")
   }
 
   // It can only miss the replacement if it had nothing left to do.
