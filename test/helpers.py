@@ -120,6 +120,23 @@ def a_helper_that_leaves_a_process_fails_and_that_process_is_killed():
     assert sources() == ["fallback"]
 
 
+def a_helper_may_share_its_rows_among_a_pool_of_processes():
+    with open("helper", "w") as file:
+        file.write(f"""#!{sys.executable}
+import multiprocessing, sys
+if __name__ == "__main__":
+    with multiprocessing.get_context("forkserver").Pool(2) as pool:
+        print(*pool.map(str, sys.stdin.read().split()), sep="\\n")
+""")
+    send("pooled", 1, width=20)
+    with running("--retry-after", "10ms", "--once") as worker:
+        assert worker.wait(PATIENCE) == 0
+
+    with open("log") as log:
+        assert "failed" not in log.read()
+    assert all(sources(column) == ["pooled"] for column in range(10))
+
+
 def the_worker_outlives_its_helpers_at_sigterm():
     send("stubborn", 1, width=16)
     with running() as worker:
@@ -161,6 +178,7 @@ with open(__file__) as file:
 for case in [
     canceled_helpers_count_until_they_are_killed,
     a_helper_that_leaves_a_process_fails_and_that_process_is_killed,
+    a_helper_may_share_its_rows_among_a_pool_of_processes,
     the_worker_outlives_its_helpers_at_sigterm,
     helpers_die_with_a_worker_that_is_killed,
     a_helper_that_has_only_part_of_its_input_is_killed_at_once,
