@@ -45,11 +45,13 @@ None.
   it exits, that costs its piece no try and no wait.
 - The helper's mask overrules the rough one, either way. A piece whose rough mask promises nothing
   is never looked at.
-- A helper fails if it exits with an error, times out, leaves a process running or prints anything
-  but the mask. A restart resets the count of tries.
+- A helper fails if it exits with an error, times out, leaves a process running for 2 seconds or
+  prints anything but the mask. A restart resets the count of tries.
 - A helper that exits with 75 by itself hasn't failed, whatever it printed or left running. One that
   prints more than a mask has a second to exit, and is then stopped. Once it's been stopped for that
   or for its time limit, it has failed, even if it then exits with 75.
+- If a time limit runs out after a helper has exited, its processes get SIGTERM and SIGKILL as it
+  would have. The try fails, unless it had exited with 75. It can be canceled until they've gone.
 - A scene that only gets "try later" keeps its room, even if that holds up the whole line.
 - A piece that waits for its next try holds back only worse pieces. One that promises just as much
   goes ahead, and the first to be corrected keeps the cells.
