@@ -64,12 +64,34 @@ def a_subfolder_may_be_a_link_to_another_in_the_folder():
     assert sources() == ["june"] and os.listdir("m/real/done") == ["june.json"]
 
 
+def a_link_in_done_holds_its_name_and_a_withdrawal_logs_it():
+    put("inbox/a", 6)
+    put("inbox/w", 7)
+    drain()
+    os.mkdir("archive")
+    os.rename("m/done/a.json", "archive/a.json")
+    os.symlink("../../archive/a.json", "m/done/a.json")
+
+    put("inbox/a", 6)
+    put("inbox/b", 6, x=2)
+    assert '"a": rejected: an earlier scene has this name' in drain(exit_code=3)
+    assert sources("1_0") == ["b"] and os.listdir("m/rejected") == ["a.json"]
+
+    open("m/withdraw/w.txt", "w").close()
+    assert '"a": stays in done/' in drain() and sources() == []
+
+    open("m/withdraw/a.txt", "w").close()
+    drain()
+    assert os.path.islink("m/withdrawn/a.json") and os.listdir("archive") == ["a.json"]
+
+
 top = os.getcwd()
 for case in [
     a_subfolder_may_be_a_link_to_another_in_the_folder,
     a_copy_with_a_newer_view_keeps_it,
     so_does_one_that_a_link_is_switched_to,
     a_folder_that_is_moved_away_is_not_made_again,
+    a_link_in_done_holds_its_name_and_a_withdrawal_logs_it,
 ]:
     print(case.__name__, flush=True)
     os.makedirs(f"{top}/{case.__name__}/m/inbox")
