@@ -60,8 +60,9 @@ None.
 - A helper that can't be started, a damaged tile or a disk error stops the worker. Its scenes stay
   in working/.
 - A scene is rejected if it's dated over an hour ahead, since it would hold its cells for good.
-- A scene whose name is in done/ or failed/ is rejected, but an exact copy of one in done/ counts as
-  done. Those folders may be cleared out, and their names are then no longer checked.
+- A scene whose name is in done/ or failed/ is rejected, but an exact copy of a readable file in
+  done/ counts as done. Those folders may be cleared out, and their names are then no longer
+  checked.
 - A file is judged once it's in working/, when it's taken up, and again at each start. So one that's
   replaced before it's taken up counts as its replacement. A clock that's far behind, or a lower
   `--max-cells`, can reject unfinished scenes, which start afresh if they're moved back.
@@ -75,6 +76,7 @@ None.
   then leaves an empty one in withdrawn/. Meanwhile a scene of that name waits in the inbox.
 - A withdrawal reads every tile, so any damaged one stops the worker, and the request stays.
 - A name is "unknown" if no tile and none of the six folders of scenes has it, rejected/ included.
+- If a withdrawn scene has a link or a folder in place of its file, that moves to withdrawn/.
 - A withdrawn scene's helpers count toward `--helpers` until they've exited.
 - A runner-up only competes again on the tiles where its own footprint covers an emptied cell. A
   piece that had been dropped during a wait sits out the rest of it, and has three tries again.

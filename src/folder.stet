@@ -75,12 +75,16 @@ pub fn Folder.scene_file(self, tray: Tray, scene: Str) -> Path {
   "{@anchor.path}/{tray.name}/{scene}.json"
 }
 
-// The regular files that have this suffix, named without it. A hidden file may be one that's still
-// being copied in.
+// A file's name without this suffix. A hidden file may be one that's still being copied in.
+fn visible_stem(name: Str, suffix: Str) -> Text? {
+  if name.starts_with(".") { none } else { copy try name.strip_suffix(suffix) }
+}
+
+// The regular files that have this suffix, named without it.
 fn visible_files(folder: io.Folder, suffix: Str) -> List<(Text, io.Stat)> {
   folder.list().filter_map(entry => {
-    if entry.stat.kind is not :file or entry.name.starts_with(".") { return none }
-    (copy try entry.name.strip_suffix(suffix), entry.stat)
+    if entry.stat.kind is not :file { return none }
+    (try visible_stem(entry.name, suffix), entry.stat)
   })
 }
 
@@ -89,10 +93,10 @@ pub fn Folder.scenes(self, tray: Tray) -> List<(Text, io.Stat)> {
   visible_files(@anchor.subfolder(tray.name), ".json")
 }
 
-// The whole of done/ may have been cleared away.
+// Every name that done/ holds, even by a link or a folder. All of done/ may have been cleared away.
 pub fn Folder.done_scenes(self) -> List<Text> {
-  found = @scenes(:done) catch io.Error { reason: :missing, .. } { return [] }
-  found.map(((name, _)) => copy name)
+  done = @anchor.find_subfolder("done") else return []
+  done.list_names().filter_map(name => visible_stem(name, ".json"))
 }
 
 pub fn Folder.has(self, tray: Tray, scene: Str) -> Bool {
@@ -107,9 +111,15 @@ pub fn Folder.read_scene(self, tray: Tray, scene: Str) -> List<u8> {
   @anchor.subfolder(tray.name).read("{scene}.json", max_scene_bytes)
 }
 
+// Whether a read failed because no readable regular file had the name, and not because of the disk.
+pub fn is_unreadable(failure: io.Error) -> Bool {
+  failure.reason is :missing | :changed | :denied | :link | :is_folder | :not_file
+}
+
 pub fn Folder.has_done(self, scene: Str, contents: [u8]) -> Bool {
-  earlier = @read_scene(:done, scene) catch io.Error { reason: :missing | :too_large, .. } {
-    return false
+  earlier = @read_scene(:done, scene) catch io.Error(e) {
+    if is_unreadable(e) or e.reason is :too_large { return false }
+    fail e
   }
 
   earlier == contents

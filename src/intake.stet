@@ -21,8 +21,8 @@ pub fn Intake.new() -> Intake { Intake {} }
 pub fn Intake.is_ready(edit self, home: Folder, name: Str, stat: io.Stat) -> Bool {
   earlier = @suspects.swap_remove(name)
   contents = home.read_scene(:inbox, name) catch io.Error(e) {
-    if e.reason is :missing | :changed { return false }
     if e.reason is :denied | :too_large { return true }
+    if folder.is_unreadable(e) { return false }
     fail e
   }
 
@@ -79,7 +79,7 @@ pub fn load(home: Folder, tray: Tray, name: Str) -> Scene {
 
 fn contents_of(home: Folder, tray: Tray, name: Str) -> List<u8> {
   home.read_scene(tray, name) catch io.Error(e) {
-    if e.reason is :missing | :changed | :denied { fail Invalid { reason: "it can't be read" } }
+    if folder.is_unreadable(e) { fail Invalid { reason: "it can't be read" } }
     if e.reason is :too_large { fail Invalid { reason: "it has over 1 GiB" } }
     fail e
   }
