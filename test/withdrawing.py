@@ -108,6 +108,20 @@ def a_scene_that_only_gets_75_gives_up_its_room():
         exit 75""")
 
 
+def a_note_that_was_put_in_withdrawn_by_mistake_stops_no_request():
+    put("done/old", 1)
+    put("done/a", 2)
+    put_tile("0_0", [0, 0, 0, 0], ("a", 2, "clear"))
+    os.mkdir("m/withdrawn")
+    with open("m/withdrawn/a.txt", "w") as note:
+        note.write("first")
+    withdraw("a")
+    assert '"a": withdrawn from 4 cells in 1 tile' in drain() and tile() == "OLD OLD OLD OLD"
+    assert sorted(os.listdir("m/withdrawn")) == ["a.json", "a.txt"] and not os.listdir("m/withdraw")
+    with open("m/withdrawn/a.txt") as note:
+        assert note.read() == "first"
+
+
 def a_typo_exits_with_3():
     put("done/mon", 1)
     put_tile("0_0", [0, 0, 0, 0], ("mon", 1, "clear"))
@@ -138,6 +152,7 @@ for case in [
     a_piece_that_was_dropped_as_beaten_comes_back,
     a_helper_that_answers_as_it_is_canceled_is_ignored,
     a_scene_that_only_gets_75_gives_up_its_room,
+    a_note_that_was_put_in_withdrawn_by_mistake_stops_no_request,
     a_typo_exits_with_3,
     any_name_can_be_withdrawn,
 ]:
