@@ -1174,6 +1174,59 @@ test "a kill at any file operation of a withdrawal loses neither the request nor
   })
 }
 
+test "whatever the folder holds, a request only leaves withdraw/ once no tile names its scene" {
+  with_machine(() => {
+    has_cells = each(true, false)
+    tray = each("working", "done", "failed", "withdrawn", "cleared")
+    has_note = each(true, false)
+    send("a", scene(1, ".. .."))
+    if has_cells { send("b", scene(2, ".. ..")) }
+    _ = drain()
+    if has_cells { remove_file("m/done/b.json") }
+    write_file("m/{tray}/b.json", json.encode(scene(2, ".. ..")))
+    if has_note { write_file("m/withdrawn/b.txt", "Earlier.") }
+    if each(true, false) { io.make_folders("m/withdrawing/b") }
+    withdraw("b")
+
+    has_work = has_cells or tray is "working" | "done" | "failed"
+    is_unknown = not has_cells and tray == "cleared" and not has_note
+    log = drain(exit_code: if is_unknown { 3 } else { 0 })
+    expect is_withdrawn("b") and tile() == "AAAA" and io.list_names("m/withdrawing").is_empty()
+    expect trays_of("b") == if tray == "cleared" { "" } else { "withdrawn" }
+    expect read_file("m/withdrawn/b.txt") == if has_note { "Earlier." } else { "It's hazy." }
+    expect log.contains(`"b": already withdrawn`) == (has_note and not has_work)
+  })
+}
+
+test "whatever fails, a request that withdrawn/ has a note for stays until it's carried out" {
+  set_time_limit(120s)
+  with_machine(() => {
+    prepare_withdrawal()
+    write_file("m/withdrawn/b.txt", "Earlier.")
+    _ = simulate(() => run_command("{command} --once"))
+    if each(false, true) { power_loss() }
+    if is_withdrawn("b") { expect not (tile("0_0") + tile("1_0")).contains("B") }
+
+    resend_failed(["d", "w"])
+    _ = drain()
+    expect tile("0_0") == "WWWW" and tile("1_0") == "DKDD" and is_withdrawn("b")
+    expect read_file("m/withdrawn/b.txt") == "Earlier." and trays_of("b") == "withdrawn"
+  })
+}
+
+test "a request that withdrawn/ has a note for cancels a helper, and ignores its late answer" {
+  with_machine(() => {
+    answer_late("b", 8s)
+    send("b", scene(2, ".. .."))
+    _ = drain_while(5.25s, "", () => {
+      write_file("m/withdrawn/b.txt", "Earlier.")
+      withdraw("b")
+    })
+
+    expect tile() == "----" and is_withdrawn("b") and trays_of("b") == "withdrawn"
+  })
+}
+
 test "a withdrawal that has begun is finished, even if its request is taken away" {
   with_machine(() => {
     prepare_withdrawal()
