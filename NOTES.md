@@ -16,7 +16,7 @@ None.
    to failed/.
 8. Waiting, for room or for another try, never loses a scene or a fallback, even across a crash.
 9. The scenes taken up never count for more than `--max-cells`.
-10. Once a request is in withdrawn/, no tile names that scene, however late a helper answers.
+10. Once the worker has closed a request, no tile names that scene, however late a helper answers.
 11. A withdrawal makes no cell worse but those that named that scene.
 12. A crash at any point loses neither a request nor a runner-up. The next start finishes the job.
 13. A cell keeps its revision across restarts, even once that scene's file has been cleared out.

@@ -320,20 +320,19 @@ pub fn Folder.losses(self, scene: Str) -> List<Place> {
   @records().list_names(scene).filter_map(name => Place.from_name(name))
 }
 
-// Moves the request to withdrawn/, or puts an empty one there if someone has taken it away.
+// Moves the request to withdrawn/, or puts an empty one there if someone has taken it away. If an
+// earlier one is there, that stays and this one is removed.
 pub fn Folder.close_withdrawal(self, scene: Str) {
   closed = @anchor.make_subfolder("withdrawn")
   file = request_file(scene)
-  @anchor.subfolder("withdraw")
-      .rename(file, file, into: closed) catch io.Error { reason: :missing, .. } {
-    closed.save(file, [])
+  if closed.exists(file) {
+    if @anchor.find_subfolder("withdraw") is some(asked) { asked.remove(file) }
+  } else {
+    @anchor.subfolder("withdraw")
+        .rename_new(file, file, into: closed) catch io.Error { reason: :missing, .. } {
+      closed.save(file, [])
+    }
   }
 
-  @records().remove_tree(scene)
-}
-
-// Removes a request for a scene that's withdrawn already, and any record that a crash has left.
-pub fn Folder.remove_request(self, scene: Str) {
-  if @anchor.find_subfolder("withdraw") is some(asked) { asked.remove(request_file(scene)) }
   @records().remove_tree(scene)
 }

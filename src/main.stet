@@ -27,7 +27,6 @@ claim never uses files except [
   Folder.call_back,
   Folder.reopen,
   Folder.close_withdrawal,
-  Folder.remove_request,
   exec.start,
 ]
 
@@ -39,7 +38,6 @@ claim never uses files except [
   io.Folder.lock,
   io.Folder.make_folders,
   io.Folder.save,
-  io.Folder.rename,
   io.Folder.rename_new,
   io.Folder.remove,
   io.Folder.remove_tree,

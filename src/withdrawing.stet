@@ -5,22 +5,16 @@
 // a crash, each of those is simply done again.
 part of worker
 
-// What this run has emptied for one request.
-data Tally { cells: Size = 0, tiles: Size = 0 }
+// What this run has done for one request.
+data Tally { cells: Size = 0, tiles: Size = 0, has_moved_file: Bool = false }
 
 fn Worker.take_requests(edit self, names: [Text]) {
   var fresh = List<Text>()
   for name in names {
     if @withdrawals.has(name) { continue }
-    if @home.is_withdrawn(name) {
-      @home.remove_request(name)
-      Log.line("{name}: already withdrawn")
-    } else {
-      @stop_scene(name)
-      @withdrawals[name] = Tally {}
-      fresh.push(name)
-    }
-
+    @stop_scene(name)
+    @withdrawals[name] = Tally {}
+    fresh.push(name)
     @helpers.tend()
   }
 
@@ -28,7 +22,9 @@ fn Worker.take_requests(edit self, names: [Text]) {
   for name in fresh {
     @home.begin_withdrawal(name)
     for tray in [Tray.working, :done, :failed] {
-      if @home.has(tray, name) { _ = @home.move(name, tray, :withdrawn) }
+      if @home.has(tray, name) and @home.move(name, tray, :withdrawn) {
+        @withdrawals[name].has_moved_file = true
+      }
     }
 
     @keep_working()
@@ -230,8 +226,11 @@ fn Worker.close_request(edit self, name: Str) {
 
   // An earlier run may have emptied its cells, so this goes by the record and not by the tally.
   is_known = not @home.losses(name).is_empty() or Tray.all.any(tray => @home.has(tray, name))
+  was_withdrawn = @home.is_withdrawn(name)
   @home.close_withdrawal(name)
-  if is_known {
+  if was_withdrawn and tally.cells == 0 and not tally.has_moved_file {
+    Log.line("{name}: already withdrawn")
+  } else if is_known {
     emptied = "{tally.cells.with_noun("cell", "cells")} in {tally.tiles.with_noun("tile", "tiles")}"
     Log.line("{name}: withdrawn from {system.unquoted_line(emptied)}")
   } else {
