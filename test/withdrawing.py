@@ -122,6 +122,24 @@ def a_note_that_was_put_in_withdrawn_by_mistake_stops_no_request():
         assert note.read() == "first"
 
 
+def moving_rejected_files_back_shows_no_withdrawn_imagery():
+    put("done/a", 1)
+    withdraw("a")
+    drain()
+    for _ in range(2):
+        put("inbox/a", 1)
+        drain(exit_code=3)
+    subprocess.run("mv m/rejected/* m/inbox", shell=True, check=True)
+    drain(exit_code=3)
+    assert not os.listdir("m/tiles")
+    assert os.listdir("m/rejected") == ["a.json"] and os.listdir("m/inbox") == ["a.json.2"]
+
+    # A sender's own name with a number is like any other.
+    put("inbox/a.2", 1)
+    drain()
+    assert tile() == "A.2 A.2 A.2 A.2"
+
+
 def a_typo_exits_with_3():
     put("done/mon", 1)
     put_tile("0_0", [0, 0, 0, 0], ("mon", 1, "clear"))
@@ -153,6 +171,7 @@ for case in [
     a_helper_that_answers_as_it_is_canceled_is_ignored,
     a_scene_that_only_gets_75_gives_up_its_room,
     a_note_that_was_put_in_withdrawn_by_mistake_stops_no_request,
+    moving_rejected_files_back_shows_no_withdrawn_imagery,
     a_typo_exits_with_3,
     any_name_can_be_withdrawn,
 ]:
