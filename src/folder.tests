@@ -68,27 +68,31 @@ test "a scene leaves its tray, even if the next one has a hard link to it" {
   expect home.move("a", :working, :rejected) and not io.exists("m/working/a.json")
 }
 
-// The longest name makes a file's name as long as it can be.
-type Name = short | numbered | longest
+// The longest name makes a file's name as long as it can be, and so does the wide one, in
+// characters of two bytes. The long one just leaves room for a number of one digit.
+type Name = short | numbered | suffixed | long | longest | wide
 
 // A file is put in one tray, and moved to another. It may be a hard link to the one that's there.
 data Move { name: Name, to: Tray, is_link: Bool }
 
-test "every move takes the file out of its tray, and loses no other" (moves: List<Move>) {
+test "every move takes the file out of its tray, and loses or misnames none" (moves: List<Move>) {
   home = Folder.open("m", 2)
   var sent = List<Text>()
   for i, move in moves {
     name = match move.name {
       :short => copy "a"
       :numbered => copy "a.2"
+      :suffixed => copy "a.json"
+      :long => "a".repeat(248)
       :longest => "a".repeat(250)
+      :wide => "é".repeat(125)
     }
 
     to: Tray = if move.to is :inbox { :rejected } else { move.to }
     if move.is_link and home.has(to, name) {
       file_details.make_hard_link(home.scene_file(to, name), home.scene_file(:inbox, name))
     } else {
-      io.save(home.scene_file(:inbox, name), "{i}")
+      io.save(home.scene_file(:inbox, name), "{name}/{i}")
     }
 
     sent.push(io.read_text(home.scene_file(:inbox, name)))
@@ -97,7 +101,13 @@ test "every move takes the file out of its tray, and loses no other" (moves: Lis
 
   var kept = List<Text>()
   for tray in Tray.all {
-    for (name, _) in home.scenes(tray) { kept.push(io.read_text(home.scene_file(tray, name))) }
+    for file in io.list_names("m/{tray.name}") {
+      contents = io.read_text("m/{tray.name}/{file}")
+      kept.push(contents)
+
+      // If the inbox would take the file for a scene, it's the one that was sent.
+      if file.strip_suffix(".json") is some(name) { expect contents.starts_with("{name}/") }
+    }
   }
 
   expect kept.sorted() == sent.sorted()
