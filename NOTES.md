@@ -23,6 +23,7 @@ None.
 14. Where no scene has a revision, revisions change no answer and no tile.
 15. A higher revision's cloud never takes a clear cell, whichever is corrected first.
 16. Replacing the folder under a worker never puts an older clear view over a newer one.
+17. The worker never gives a scene's file another scene's name.
 
 ## Other rules
 - A tile names each cell's source, and holds no pixels. Helpers keep the corrected imagery, and a

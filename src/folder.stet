@@ -140,9 +140,9 @@ pub fn Folder.move(self, scene: Str, from: Tray, to: Tray) -> Bool {
   if tasks.is_canceled() { fail io.error(@anchor.path, :canceled) }
   if from is :inbox and to is :working { @drop_receipts(scene) }
   target = @anchor.make_subfolder(to.name)
-  name = @free_name(to, scene)
+  file = free_file(target, scene)
   was_there = {
-    @anchor.subfolder(from.name).rename_new("{scene}.json", "{name}.json", into: target)
+    @anchor.subfolder(from.name).rename_new("{scene}.json", file, into: target)
     true
   } catch io.Error { reason: :missing, .. } {
     false
@@ -153,18 +153,18 @@ pub fn Folder.move(self, scene: Str, from: Tray, to: Tray) -> Bool {
   was_there
 }
 
-// A file's name can have 255 bytes, so this leaves room for a number and ".json".
-const max_stem_bytes = 230
+const max_file_name_bytes = 255
 
-// The scene's own name, or if the tray has that, NAME.2, NAME.3 and so on.
-fn Folder.free_name(self, tray: Tray, scene: Str) -> Text {
-  var name = copy scene, number = 1
-  while @has(tray, name) {
+// NAME.json, or if the tray has that, NAME.json.2, NAME.json.3 and so on, which are no scene's.
+fn free_file(tray: io.Folder, scene: Str) -> Text {
+  var file = "{scene}.json", number = 1
+  while tray.exists(file) {
     number += 1
-    name = "{scene.first_bytes(max_stem_bytes)}.{number}"
+    suffix = ".json.{number}"
+    file = "{scene.first_bytes(max_file_name_bytes - suffix.size)}{suffix}"
   }
 
-  name
+  file
 }
 
 // Removes a file from working/, which has to be a copy of one in done/.

@@ -88,8 +88,8 @@ fn trays_of(name: Str) -> Text {
     .join(" ")
 }
 
-fn has_day(file: Str, day: Int) -> Bool {
-  read_file("m/{file}.json") is some(text) and text.contains("2027-01-{day.zero_pad(2)}T")
+fn has_day(file: Str, day: Int, suffix: Str = "") -> Bool {
+  read_file("m/{file}.json{suffix}") is some(text) and text.contains("2027-01-{day.zero_pad(2)}T")
 }
 
 test "unexpected cloud revives a runner-up, on that tile alone" {
@@ -646,7 +646,7 @@ test "a rejected scene is kept when another of its name is rejected" {
     }
 
     expect has_day("done/a", 1) and has_day("rejected/a", 2)
-    expect has_day("rejected/a.2", 3) and has_day("rejected/a.3", 4)
+    expect has_day("rejected/a", 3, suffix: ".2") and has_day("rejected/a", 4, suffix: ".3")
   })
 }
 
