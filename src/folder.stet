@@ -130,8 +130,8 @@ pub fn Folder.move(self, scene: Str, from: Tray, to: Tray) -> Bool {
   // It never replaces or removes a scene's file.
   claim never uses files except [
     files.read,
-    Anchor.subfolder,
-    Anchor.make_subfolder,
+    io.Folder.open_to_edit,
+    io.Folder.make_folders,
     io.Folder.rename_new,
     Folder.drop_receipts,
   ]
@@ -262,7 +262,7 @@ pub fn Folder.load_tile(self, place: Place) -> Tile {
 
 pub fn Folder.publish(self, place: Place, tile: Tile) {
   // This place's own file is replaced in one step, and is on the disk when this returns.
-  claim never uses files except [Anchor.subfolder, io.Folder.save]
+  claim never uses files except [files.read, io.Folder.open_to_edit, io.Folder.save]
   claim before io.Folder.save(within, file, saved, _, durable) {
     (any Folder.tiles(_) returned opened { identical(opened, within) })
       and last tile_file(at) returned named

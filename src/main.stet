@@ -4,7 +4,6 @@ import cli
 import exec
 import io
 import sockets
-import ./anchor { Anchor }
 import ./backlog { CellLimit }
 import ./folder { Folder }
 import ./helpers { Helpers }
@@ -16,7 +15,7 @@ import ./worker
 // or starts a helper.
 claim never uses files except [
   files.read,
-  Anchor.subfolder,
+  io.Folder.open_to_edit,
   Folder.open,
   Folder.move,
   Folder.remove_copy,
@@ -33,8 +32,8 @@ claim never uses files except [
 // No file is changed by its path, which may have come to lead into another folder.
 claim never uses files except [
   files.read,
-  Anchor.open,
-  Anchor.subfolder,
+  io.Folder.open_or_create,
+  io.Folder.open_to_edit,
   io.Folder.lock,
   io.Folder.make_folders,
   io.Folder.save,
