@@ -1239,6 +1239,35 @@ test "a withdrawal that has begun is finished, even if its request is taken away
   })
 }
 
+// The next two write out what a crash leaves, since a later build has to open that too.
+test "a scene that a crash left called back is only corrected on its recalled, unfinished tiles" {
+  with_machine(() => {
+    write_file("m/working/a.json", json.encode(scene(1, "...... ......")))
+    write_file("m/receipts/a/recalled-for", "0_0\n1_0")
+    write_file("m/receipts/a/0_0", "")
+    expect drain().lines()
+      == [`"a" on tile 1_0: started`, `"a" on tile 1_0: replaced 4 cells`, `"a": done`]
+    expect io.list_names("m/tiles") == ["1_0.json"] and tile("1_0") == "AAAA"
+    expect io.list_names("m/receipts").is_empty()
+  })
+}
+
+test "a withdrawal that a crash left half done is finished from its record alone" {
+  with_machine(() => {
+    send("k", Scene { ..scene(3, ".."), y: 1 })
+    send("b", Scene { ..scene(2, ".. .."), x: 2 })
+    _ = drain()
+    io.rename("m/done/b.json", "m/withdrawn/b.json")
+    write_file("m/done/a.json", json.encode(scene(1, ".... ....")))
+    write_file("m/withdrawing/b/0_0", "1100")
+
+    expect drain().lines().first_items(2)
+      == [`"a": called back for 2 tiles`, `"b": withdrawn from 4 cells in 1 tile`]
+    expect tile("0_0") == "AAKK" and tile("1_0") == "AAAA"
+    expect read_file("m/withdrawn/b.txt") == "" and io.list_names("m/withdrawing").is_empty()
+  })
+}
+
 test "scenes that are withdrawn together get no helper as each other's runners-up" {
   with_machine(() => {
     for (name, day) in [("a", 1), ("b", 2), ("c", 3)] { send(name, scene(day, ".. ..")) }
