@@ -4,12 +4,10 @@ import io
 import json { Json }
 import tasks
 import ./anchor { Anchor }
+import ./layout { Tray }
 import ./pieces { Place }
 import ./tile_files
 import ./tiles { Tile, TileSize }
-
-// Each of these is a subfolder's name. Only `call_back` moves a scene to an earlier one.
-pub type Tray = inbox | working | done | failed | rejected | withdrawn
 
 pub type Folder { anchor: Anchor, pub readonly tile_size: TileSize, lock: io.Lock }
 
@@ -35,33 +33,34 @@ pub fn Folder.open(path: Path, tile_size: TileSize?) -> Folder {
   anchor = Anchor.open(path)
   lock = anchor.top().lock(0s) catch io.Error { reason: :busy, .. } { fail Unusable.in_use }
   for tray in Tray.all { _ = anchor.make_subfolder(tray.name) }
-  for name in ["tiles", "withdraw", "withdrawing", "receipts"] { _ = anchor.make_subfolder(name) }
+  for name in [layout.tiles, layout.withdraw, layout.withdrawing, layout.receipts] {
+    _ = anchor.make_subfolder(name)
+  }
 
   // A worker that was killed may have left a subfolder, a tile or a move that isn't durable yet,
   // and this one is about to build on it. A move's target has to be synced before its source.
   anchor.top().sync()
-  anchor.subfolder("tiles").sync()
-  was_calling_back = anchor.has("withdrawing", calling_back_flag)
-  if was_calling_back { anchor.subfolder("working").sync() }
+  anchor.subfolder(layout.tiles).sync()
+  was_calling_back = anchor.has(layout.withdrawing, layout.calling_back_flag)
+  if was_calling_back { anchor.subfolder(Tray.working.name).sync() }
   for tray in Tray.all.reversed() { anchor.subfolder(tray.name).sync() }
-  if was_calling_back { anchor.subfolder("withdrawing").remove(calling_back_flag) }
+  if was_calling_back {
+    anchor.subfolder(layout.withdrawing).remove(layout.calling_back_flag)
+  }
+
   settled_size = settle_tile_size(anchor.top(), tile_size)
   Folder { anchor, tile_size: settled_size, lock }
 }
 
-// This file is in withdrawing/ during a move from done/ to working/, to tell the next start which
-// is the target.
-const calling_back_flag = ".calling-back"
-
 // The first run fixes the size, since the tiles' names and contents depend on it.
 fn settle_tile_size(top: io.Folder, asked: TileSize?) -> TileSize {
-  saved = top.read("grid.json") catch io.Error { reason: :missing, .. } {
+  saved = top.read(layout.grid_file) catch io.Error { reason: :missing, .. } {
     grid = Grid { tile_size: asked else default_tile_size }
-    top.save("grid.json", json.encode(grid) + "\n")
+    top.save(layout.grid_file, json.encode(grid) + "\n")
     return grid.tile_size
   }
 
-  grid = json.decode_strict<Grid>(saved) catch e { fail Unusable.damaged("grid.json", "{e}") }
+  grid = json.decode_strict<Grid>(saved) catch e { fail Unusable.damaged(layout.grid_file, "{e}") }
   if asked is some(size) and size != grid.tile_size {
     fail Unusable.other_tile_size(grid.tile_size)
   }
@@ -72,43 +71,38 @@ fn settle_tile_size(top: io.Folder, asked: TileSize?) -> TileSize {
 // The path to give a helper. It fails if that would lead into another folder.
 pub fn Folder.scene_file(self, tray: Tray, scene: Str) -> Path {
   @anchor.check()
-  "{@anchor.path}/{tray.name}/{scene}.json"
+  "{@anchor.path}/{tray.name}/{layout.scene_file(scene)}"
 }
 
-// A file's name without this suffix. A hidden file may be one that's still being copied in.
-fn visible_stem(name: Str, suffix: Str) -> Text? {
-  if name.starts_with(".") { none } else { copy try name.strip_suffix(suffix) }
-}
-
-// The regular files that have this suffix, named without it.
-fn visible_files(folder: io.Folder, suffix: Str) -> List<(Text, io.Stat)> {
+// The regular files that `name_of` has a name for.
+fn named_files(folder: io.Folder, name_of: fn(Str) -> Text?) -> List<(Text, io.Stat)> {
   folder.list().filter_map(entry => {
     if entry.stat.kind is not :file { return none }
-    (try visible_stem(entry.name, suffix), entry.stat)
+    (try name_of(entry.name), entry.stat)
   })
 }
 
 // The scenes in a tray, by name.
 pub fn Folder.scenes(self, tray: Tray) -> List<(Text, io.Stat)> {
-  visible_files(@anchor.subfolder(tray.name), ".json")
+  named_files(@anchor.subfolder(tray.name), layout.scene_of)
 }
 
 // Every name that done/ holds, even by a link or a folder. All of done/ may have been cleared away.
 pub fn Folder.done_scenes(self) -> List<Text> {
-  done = @anchor.find_subfolder("done") else return []
-  done.list_names().filter_map(name => visible_stem(name, ".json"))
+  done = @anchor.find_subfolder(Tray.done.name) else return []
+  done.list_names().filter_map(file => layout.scene_of(file))
 }
 
 pub fn Folder.has(self, tray: Tray, scene: Str) -> Bool {
   // A request's name may be too long for a scene's file.
-  @anchor.has(tray.name, "{scene}.json") catch io.Error { reason: :invalid, .. } { false }
+  @anchor.has(tray.name, layout.scene_file(scene)) catch io.Error { reason: :invalid, .. } { false }
 }
 
 // A mask of this size would take some 20 GB of memory once it was cut.
 const max_scene_bytes = 1 << 30
 
 pub fn Folder.read_scene(self, tray: Tray, scene: Str) -> List<u8> {
-  @anchor.subfolder(tray.name).read("{scene}.json", max_scene_bytes)
+  @anchor.subfolder(tray.name).read(layout.scene_file(scene), max_scene_bytes)
 }
 
 // Whether a read failed because no readable regular file had the name, and not because of the disk.
@@ -142,7 +136,7 @@ pub fn Folder.move(self, scene: Str, from: Tray, to: Tray) -> Bool {
   target = @anchor.make_subfolder(to.name)
   file = free_file(target, scene)
   was_there = {
-    @anchor.subfolder(from.name).rename_new("{scene}.json", file, into: target)
+    @anchor.subfolder(from.name).rename_new(layout.scene_file(scene), file, into: target)
     true
   } catch io.Error { reason: :missing, .. } {
     false
@@ -153,48 +147,43 @@ pub fn Folder.move(self, scene: Str, from: Tray, to: Tray) -> Bool {
   was_there
 }
 
-const max_file_name_bytes = 255
-
 // NAME.json, or if the tray has that, NAME.json.2, NAME.json.3 and so on, which are no scene's.
 fn free_file(tray: io.Folder, scene: Str) -> Text {
-  var file = "{scene}.json", number = 1
+  var file = layout.scene_file(scene), number = 1
   while tray.exists(file) {
     number += 1
-    suffix = ".json.{number}"
-    file = "{scene.first_bytes(max_file_name_bytes - suffix.size)}{suffix}"
+    file = layout.numbered_file(scene, number)
   }
 
   file
 }
 
 // Removes a file from working/, which has to be a copy of one in done/.
-pub fn Folder.remove_copy(self, scene: Str) { @anchor.subfolder("working").remove("{scene}.json") }
+pub fn Folder.remove_copy(self, scene: Str) {
+  @anchor.subfolder(Tray.working.name).remove(layout.scene_file(scene))
+}
 
 // A receipt is an empty file which says that a piece has been corrected and its tile published.
 // Without it, a restart would believe the rough mask again. Losing one only repeats some work.
-fn receipt_file(scene: Str, place: Place) -> Text { "{scene}/{place.name()}" }
-
 pub fn Folder.add_receipt(self, scene: Str, place: Place) {
-  receipts = @anchor.make_subfolder("receipts")
+  receipts = @anchor.make_subfolder(layout.receipts)
   receipts.make_folders(scene, durable: false)
-  receipts.save(receipt_file(scene, place), [], durable: false)
+  receipts.save(layout.receipt_file(scene, place), [], durable: false)
 }
 
 // Receipts only hold for one stay in working/.
 fn Folder.drop_receipts(self, scene: Str) {
-  if @anchor.has("receipts", scene) { @anchor.subfolder("receipts").remove_tree(scene) }
+  if @anchor.has(layout.receipts, scene) { @anchor.subfolder(layout.receipts).remove_tree(scene) }
 }
 
 pub fn Folder.has_receipt(self, scene: Str, place: Place) -> Bool {
-  @anchor.has("receipts", receipt_file(scene, place))
+  @anchor.has(layout.receipts, layout.receipt_file(scene, place))
 }
-
-fn recall_file(scene: Str) -> Text { "{scene}/recalled-for" }
 
 // If a scene was called back from done/, these are the only tiles that it competes for.
 pub fn Folder.recalled_for(self, scene: Str) -> Set<Place>? {
-  receipts = try @anchor.find_subfolder("receipts")
-  saved = receipts.read_text(recall_file(scene)) catch io.Error { reason: :missing, .. } {
+  receipts = try @anchor.find_subfolder(layout.receipts)
+  saved = receipts.read_text(layout.recall_file(scene)) catch io.Error { reason: :missing, .. } {
     return none
   }
 
@@ -203,33 +192,35 @@ pub fn Folder.recalled_for(self, scene: Str) -> Set<Place>? {
 
 fn Folder.save_recall(self, scene: Str, places: Set<Place>) {
   names = places.map(place => place.name())
-  @anchor.subfolder("receipts").save(recall_file(scene), names.join("\n"))
+  @anchor.subfolder(layout.receipts).save(layout.recall_file(scene), names.join("\n"))
 }
 
 // Moves a scene from done/ to working/, to compete for just these tiles. Returns as `move` does.
 pub fn Folder.call_back(self, scene: Str, places: Set<Place>) -> Bool {
   @drop_receipts(scene)
-  @anchor.make_subfolder("receipts").make_folders(scene)
+  @anchor.make_subfolder(layout.receipts).make_folders(scene)
   @save_recall(scene, places)
-  @records().save(calling_back_flag, [], durable: false)
+  @withdrawing().save(layout.calling_back_flag, [], durable: false)
   was_there = @move(scene, :done, :working)
-  @records().remove(calling_back_flag, durable: false)
+  @withdrawing().remove(layout.calling_back_flag, durable: false)
   was_there
 }
 
 // Lets a scene in working/ compete for these tiles again, the next time that it's taken up.
 pub fn Folder.reopen(self, scene: Str, places: Set<Place>) {
   if @recalled_for(scene) is some(earlier) { @save_recall(scene, earlier.union(places)) }
-  receipts = @anchor.find_subfolder("receipts") else return
-  for place in places { receipts.remove(receipt_file(scene, place), durable: false) }
+  receipts = @anchor.find_subfolder(layout.receipts) else return
+  for place in places {
+    receipts.remove(layout.receipt_file(scene, place), durable: false)
+  }
+
   receipts.sync(scene)
 }
 
-fn Folder.tiles(self) -> io.Folder { @anchor.subfolder("tiles") }
-fn tile_file(place: Place) -> Text { "{place.name()}.json" }
+fn Folder.tiles(self) -> io.Folder { @anchor.subfolder(layout.tiles) }
 
 pub fn Folder.tile_places(self) -> List<Place> {
-  @tiles().list_names().filter_map(name => Place.from_name(try name.strip_suffix(".json")))
+  @tiles().list_names().filter_map(file => layout.place_of_tile(file))
 }
 
 // A damaged tile is an error. If it were taken as empty, its clear cells would be replaced.
@@ -237,7 +228,7 @@ pub fn Folder.load_tile(self, place: Place) -> Tile {
   // The tile is what this place's own file decodes to, unless that file is missing.
   claim before io.Folder.read(within, file, _) {
     (any Folder.tiles(_) returned opened { identical(opened, within) })
-      and last tile_file(at) returned named
+      and last layout.tile_file(at) returned named
       and at == place
       and named == file
   }
@@ -251,12 +242,12 @@ pub fn Folder.load_tile(self, place: Place) -> Tile {
   }
 
   opened = @tiles()
-  contents = opened.read(tile_file(place)) catch io.Error { reason: :missing, .. } {
+  contents = opened.read(layout.tile_file(place)) catch io.Error { reason: :missing, .. } {
     return Tile.empty(@tile_size)
   }
 
   tile_files.decode(contents, @tile_size) catch e {
-    fail Unusable.damaged("tiles/{place.name()}.json", e.reason)
+    fail Unusable.damaged("{layout.tiles}/{layout.tile_file(place)}", e.reason)
   }
 }
 
@@ -265,7 +256,7 @@ pub fn Folder.publish(self, place: Place, tile: Tile) {
   claim never uses files except [files.read, io.Folder.open_to_edit, io.Folder.save]
   claim before io.Folder.save(within, file, saved, _, durable) {
     (any Folder.tiles(_) returned opened { identical(opened, within) })
-      and last tile_file(at) returned named
+      and last layout.tile_file(at) returned named
       and at == place
       and named == file
       and durable
@@ -274,42 +265,43 @@ pub fn Folder.publish(self, place: Place, tile: Tile) {
 
   claim if succeeds { io.Folder.save returned _ }
 
-  @tiles().save(tile_file(place), tile_files.encode(tile, @tile_size))
+  @tiles().save(layout.tile_file(place), tile_files.encode(tile, @tile_size))
 }
 
 // The scenes that someone has asked to withdraw.
 pub fn Folder.requests(self) -> List<Text> {
-  asked = @anchor.find_subfolder("withdraw") else return []
-  visible_files(asked, ".txt").map(((name, _)) => copy name)
+  asked = @anchor.find_subfolder(layout.withdraw) else return []
+  named_files(asked, layout.requested_scene).map(((name, _)) => copy name)
 }
 
-fn request_file(scene: Str) -> Text { "{scene}.txt" }
-
 pub fn Folder.is_withdrawn(self, scene: Str) -> Bool {
-  @anchor.has("withdrawn", request_file(scene))
+  @anchor.has(Tray.withdrawn.name, layout.request_file(scene))
 }
 
 // A withdrawal has a record here for as long as it's under way. That holds a file for each tile
 // where the scene has lost cells, since the tile itself no longer says which those were.
-fn Folder.records(self) -> io.Folder { @anchor.subfolder("withdrawing") }
+fn Folder.withdrawing(self) -> io.Folder { @anchor.subfolder(layout.withdrawing) }
 
 pub fn Folder.begin_withdrawal(self, scene: Str) {
-  @anchor.make_subfolder("withdrawing").make_folders(scene)
+  @anchor.make_subfolder(layout.withdrawing).make_folders(scene)
 }
 
 pub fn Folder.begun_withdrawals(self) -> List<Text> {
-  @records().list_names().filter(name => not name.starts_with("."))
+  @withdrawing().list_names().filter(name => not layout.is_hidden(name))
 }
 
 pub fn Folder.record_loss(self, scene: Str, place: Place, emptied: [Bool]) {
   marks = emptied.map(is_emptied => if is_emptied { u8('1') } else { u8('0') })
-  @records().save("{scene}/{place.name()}", marks)
+  @withdrawing().save(layout.loss_file(scene, place), marks)
 }
 
 pub fn Folder.read_loss(self, scene: Str, place: Place) -> List<Bool> {
-  marks = @records().read("{scene}/{place.name()}")
+  marks = @withdrawing().read(layout.loss_file(scene, place))
   if marks.size != @tile_size * @tile_size {
-    fail Unusable.damaged("withdrawing/{scene}/{place.name()}", "it isn't the size of a tile")
+    fail Unusable.damaged(
+      "{layout.withdrawing}/{layout.loss_file(scene, place)}",
+      "it isn't the size of a tile",
+    )
   }
 
   marks.map(mark => mark == '1')
@@ -317,22 +309,22 @@ pub fn Folder.read_loss(self, scene: Str, place: Place) -> List<Bool> {
 
 // The tiles where a scene has lost cells, in this run or an earlier one.
 pub fn Folder.losses(self, scene: Str) -> List<Place> {
-  @records().list_names(scene).filter_map(name => Place.from_name(name))
+  @withdrawing().list_names(scene).filter_map(name => Place.from_name(name))
 }
 
 // Moves the request to withdrawn/, or puts an empty one there if someone has taken it away. If an
 // earlier one is there, that stays and this one is removed.
 pub fn Folder.close_withdrawal(self, scene: Str) {
-  closed = @anchor.make_subfolder("withdrawn")
-  file = request_file(scene)
+  closed = @anchor.make_subfolder(Tray.withdrawn.name)
+  file = layout.request_file(scene)
   if closed.exists(file) {
-    if @anchor.find_subfolder("withdraw") is some(asked) { asked.remove(file) }
+    if @anchor.find_subfolder(layout.withdraw) is some(asked) { asked.remove(file) }
   } else {
-    @anchor.subfolder("withdraw")
+    @anchor.subfolder(layout.withdraw)
         .rename_new(file, file, into: closed) catch io.Error { reason: :missing, .. } {
       closed.save(file, [])
     }
   }
 
-  @records().remove_tree(scene)
+  @withdrawing().remove_tree(scene)
 }

@@ -1,7 +1,8 @@
 // Decides when to take a file from the inbox, and then what to do with it.
 import io
 import ./backlog { Arrival, CellLimit }
-import ./folder { Folder, Tray }
+import ./folder { Folder }
+import ./layout { Tray }
 import ./scenes { Invalid, Scene }
 import ./tiles { TileSize }
 

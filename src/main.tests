@@ -10,6 +10,7 @@ import server/scenarios {
   wait, write_file,
 }
 import ./cells { Sky }
+import ./layout { Tray }
 import ./masks
 import ./samples { picture }
 import ./tile_files
@@ -82,7 +83,7 @@ fn tile(name: Str = "0_0") -> Text {
 
 // The subfolders that have this scene.
 fn trays_of(name: Str) -> Text {
-  folder.Tray.all
+  Tray.all
     .filter(tray => read_file("m/{tray.name}/{name}.json") is not none)
     .map(tray => tray.name)
     .join(" ")
@@ -1567,7 +1568,7 @@ test "a worker whose folder is replaced stops its helpers, while a second one ca
 type Oddity = unreadable | folder | pipe | link_in | link_out | broken_link | looping_link
 
 // Puts something that isn't a readable regular file at a.json. Any scene behind it is a good one.
-fn put_oddity(oddity: Oddity, tray: folder.Tray) {
+fn put_oddity(oddity: Oddity, tray: Tray) {
   contents = json.encode(scene(1, ".. .."))
   io.make_folders("m/{tray.name}")
   path: Path = "m/{tray.name}/a.json"

@@ -5,9 +5,10 @@ import system
 import tasks
 import ./backlog { Arrival, Backlog, CellLimit }
 import ./contests { Outcome }
-import ./folder { Folder, Tray }
+import ./folder { Folder }
 import ./helpers { Ending, Helpers }
 import ./intake { Intake }
+import ./layout { Tray }
 import ./losses { Losses }
 import ./passes { Pass }
 import ./pieces { Piece, Place }
