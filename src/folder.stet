@@ -101,21 +101,29 @@ pub fn Folder.has(self, tray: Tray, scene: Str) -> Bool {
 // A mask of this size would take some 20 GB of memory once it was cut.
 const max_scene_bytes = 1 << 30
 
+// Why a scene can't be read, when its file is at fault and not the disk. `no_file` covers one that
+// has gone or is changing, and anything that isn't a regular file.
+pub table Unreadable | reason: Str {
+  no_file            | "it can't be read"
+  denied             | "it can't be read"
+  too_large          | "it has over 1 GiB"
+}
+
+// Fails with Unreadable if the file is at fault.
 pub fn Folder.read_scene(self, tray: Tray, scene: Str) -> List<u8> {
-  @anchor.subfolder(tray.name).read(layout.scene_file(scene), max_scene_bytes)
-}
-
-// Whether a read failed because no readable regular file had the name, and not because of the disk.
-pub fn is_unreadable(failure: io.Error) -> Bool {
-  failure.reason is :missing | :changed | :denied | :link | :is_folder | :not_file
-}
-
-pub fn Folder.has_done(self, scene: Str, contents: [u8]) -> Bool {
-  earlier = @read_scene(:done, scene) catch io.Error(e) {
-    if is_unreadable(e) or e.reason is :too_large { return false }
-    fail e
+  @anchor.subfolder(tray.name).read(layout.scene_file(scene), max_scene_bytes) catch io.Error(e) {
+    match e.reason {
+      :missing | :changed | :link | :is_folder | :not_file => fail Unreadable.no_file
+      :denied => fail Unreadable.denied
+      :too_large => fail Unreadable.too_large
+      else => fail e
+    }
   }
+}
 
+// Whether done/ has a readable file of this name, with just these contents.
+pub fn Folder.has_done(self, scene: Str, contents: [u8]) -> Bool {
+  earlier = @read_scene(:done, scene) catch Unreadable(_) { return false }
   earlier == contents
 }
 

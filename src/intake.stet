@@ -1,7 +1,7 @@
 // Decides when to take a file from the inbox, and then what to do with it.
 import io
 import ./backlog { Arrival, CellLimit }
-import ./folder { Folder }
+import ./folder { Folder, Unreadable }
 import ./layout { Tray }
 import ./scenes { Invalid, Scene }
 import ./tiles { TileSize }
@@ -21,10 +21,9 @@ pub fn Intake.new() -> Intake { Intake {} }
 // Whether to take a file from the inbox now, or wait for its sender to finish writing it.
 pub fn Intake.is_ready(edit self, home: Folder, name: Str, stat: io.Stat) -> Bool {
   earlier = @suspects.swap_remove(name)
-  contents = home.read_scene(:inbox, name) catch io.Error(e) {
-    if e.reason is :denied | :too_large { return true }
-    if folder.is_unreadable(e) { return false }
-    fail e
+  contents = home.read_scene(:inbox, name) catch Unreadable(why) {
+    // Waiting wouldn't mend these, so the file is taken in, to be rejected.
+    return why is :denied | :too_large
   }
 
   _ = scenes.parse(contents) catch _ {
@@ -79,11 +78,7 @@ pub fn load(home: Folder, tray: Tray, name: Str) -> Scene {
 }
 
 fn contents_of(home: Folder, tray: Tray, name: Str) -> List<u8> {
-  home.read_scene(tray, name) catch io.Error(e) {
-    if folder.is_unreadable(e) { fail Invalid { reason: "it can't be read" } }
-    if e.reason is :too_large { fail Invalid { reason: "it has over 1 GiB" } }
-    fail e
-  }
+  home.read_scene(tray, name) catch Unreadable(why) { fail Invalid { reason: why.reason } }
 }
 
 pub fn too_many_cells(cells: Size, max_cells: CellLimit) -> Text {
