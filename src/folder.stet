@@ -127,32 +127,28 @@ pub fn Folder.has_done(self, scene: Str, contents: [u8]) -> Bool {
   earlier == contents
 }
 
-// Returns false if someone has taken the file away. They may have cleared out the target too.
-pub fn Folder.move(self, scene: Str, from: Tray, to: Tray) -> Bool {
+// Only moves the file. Returns false if someone has taken it away. They may have cleared out the
+// target too.
+fn Folder.move(self, scene: Str, from: Tray, to: Tray) -> Bool {
   // It never replaces or removes a scene's file.
   claim never uses files except [
     files.read,
     io.Folder.open_to_edit,
     io.Folder.make_folders,
     io.Folder.rename_new,
-    Folder.drop_receipts,
   ]
 
   // `rename_new` would go ahead, and a batch of moves would outlast the time to stop the helpers.
   if tasks.is_canceled() { fail io.error(@anchor.path, :canceled) }
-  if from is :inbox and to is :working { @drop_receipts(scene) }
   target = @anchor.make_subfolder(to.name)
   file = free_file(target, scene)
-  was_there = {
-    @anchor.subfolder(from.name).rename_new(layout.scene_file(scene), file, into: target)
-    true
-  } catch io.Error { reason: :missing, .. } {
-    false
+  source = @anchor.find_subfolder(from.name) else return false
+  source.rename_new(layout.scene_file(scene), file, into: target) catch io.Error(e) {
+    if e.reason is :missing { return false }
+    fail e
   }
 
-  // If these went first, a crash could free a runner-up to compete on all of its tiles.
-  if from is :working { @drop_receipts(scene) }
-  was_there
+  true
 }
 
 // NAME.json, or if the tray has that, NAME.json.2, NAME.json.3 and so on, which are no scene's.
@@ -179,7 +175,19 @@ pub fn Folder.add_receipt(self, scene: Str, place: Place) {
   receipts.save(layout.receipt_file(scene, place), [], durable: false)
 }
 
-// Receipts only hold for one stay in working/.
+// Receipts only hold for one stay in working/, so they're dropped as a scene comes there from the
+// inbox, and as it leaves. Returns false if someone has taken the file away.
+pub fn Folder.move_and_drop_receipts(self, scene: Str, from: Tray, to: Tray) -> Bool {
+  claim never uses files except [Folder.move, Folder.drop_receipts]
+
+  if from is :inbox and to is :working { @drop_receipts(scene) }
+  was_there = @move(scene, from, to)
+
+  // If these went first, a crash could free a runner-up to compete on all of its tiles.
+  if from is :working { @drop_receipts(scene) }
+  was_there
+}
+
 fn Folder.drop_receipts(self, scene: Str) {
   if @anchor.has(layout.receipts, scene) { @anchor.subfolder(layout.receipts).remove_tree(scene) }
 }

@@ -57,15 +57,15 @@ test "a move makes a tray again if it was cleared away, and says if the scene ha
   home = Folder.open("m", 2)
   io.save("m/working/a.json", "")
   io.remove_tree("m/done")
-  expect home.move("a", :working, :done) and io.exists("m/done/a.json")
-  expect not home.move("a", :working, :done)
+  expect home.move_and_drop_receipts("a", :working, :done) and io.exists("m/done/a.json")
+  expect not home.move_and_drop_receipts("a", :working, :done)
 }
 
 test "a scene leaves its tray, even if the next one has a hard link to it" {
   home = Folder.open("m", 2)
   io.save("m/working/a.json", "")
   file_details.make_hard_link("m/working/a.json", "m/rejected/a.json")
-  expect home.move("a", :working, :rejected) and not io.exists("m/working/a.json")
+  expect home.move_and_drop_receipts("a", :working, :rejected) and not io.exists("m/working/a.json")
 }
 
 // The longest name makes a file's name as long as it can be, and so does the wide one, in
@@ -96,7 +96,7 @@ test "every move takes the file out of its tray, and loses or misnames none" (mo
     }
 
     sent.push(io.read_text(home.scene_file(:inbox, name)))
-    expect home.move(name, :inbox, to) and home.scenes(:inbox).is_empty()
+    expect home.move_and_drop_receipts(name, :inbox, to) and home.scenes(:inbox).is_empty()
   }
 
   var kept = List<Text>()

@@ -17,7 +17,7 @@ claim never uses files except [
   files.read,
   io.Folder.open_to_edit,
   Folder.open,
-  Folder.move,
+  Folder.move_and_drop_receipts,
   Folder.remove_copy,
   Folder.add_receipt,
   Folder.publish,

@@ -22,7 +22,7 @@ fn Worker.take_requests(edit self, names: [Text]) {
   for name in fresh {
     @home.begin_withdrawal(name)
     for tray in [Tray.working, :done, :failed] {
-      if @home.has(tray, name) and @home.move(name, tray, :withdrawn) {
+      if @home.has(tray, name) and @home.move_and_drop_receipts(name, tray, :withdrawn) {
         @withdrawals[name].has_moved_file = true
       }
     }

@@ -142,7 +142,7 @@ fn Worker.take_arrivals(edit self) -> Bool {
     } else if @home.has(:working, name) {
       // Someone else has put one there, which the next start will take up.
       @reject(name, :inbox, intake.name_is_taken)
-    } else if @home.move(name, :inbox, :working) {
+    } else if @home.move_and_drop_receipts(name, :inbox, :working) {
       @line_up(name)
     }
   }
@@ -211,7 +211,7 @@ fn Worker.enter(edit self, name: Str, take cut: List<Piece>) {
 }
 
 fn Worker.reject(edit self, name: Str, from: Tray, reason: Str) {
-  if @home.move(name, from, :rejected) {
+  if @home.move_and_drop_receipts(name, from, :rejected) {
     @trouble.scenes_set_aside += 1
     Log.line("{name}: rejected: {system.unquoted_line(reason)}")
   }
@@ -266,7 +266,10 @@ fn Worker.dispatch(edit self) {
   for settled in review.settled {
     if settled.has_failed { @trouble.scenes_set_aside += 1 }
     tray: Tray = if settled.has_failed { :failed } else { :done }
-    if @home.move(settled.scene, :working, tray) { Log.line("{settled.scene}: {tray.name}") }
+    if @home.move_and_drop_receipts(settled.scene, :working, tray) {
+      Log.line("{settled.scene}: {tray.name}")
+    }
+
     @backlog.release(settled.scene)
     @helpers.tend()
   }
