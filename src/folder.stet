@@ -32,24 +32,33 @@ const default_tile_size = 64
 pub fn Folder.open(path: Path, tile_size: TileSize?) -> Folder {
   anchor = Anchor.open(path)
   lock = anchor.top().lock(0s) catch io.Error { reason: :busy, .. } { fail Unusable.in_use }
+  make_subfolders(anchor)
+  recover_from_crash(anchor)
+  settled_size = settle_tile_size(anchor.top(), tile_size)
+  Folder { anchor, tile_size: settled_size, lock }
+}
+
+fn make_subfolders(anchor: Anchor) {
   for tray in Tray.all { _ = anchor.make_subfolder(tray.name) }
   for name in [layout.tiles, layout.withdraw, layout.withdrawing, layout.receipts] {
     _ = anchor.make_subfolder(name)
   }
+}
 
-  // A worker that was killed may have left a subfolder, a tile or a move that isn't durable yet,
-  // and this one is about to build on it. A move's target has to be synced before its source.
+// A worker that was killed may have left a subfolder, a tile or a move that isn't durable yet, and
+// this one is about to build on it.
+fn recover_from_crash(anchor: Anchor) {
   anchor.top().sync()
   anchor.subfolder(layout.tiles).sync()
+
+  // A move's target has to be synced before its source. That's the later tray, unless the flag says
+  // that a scene was on its way back from done/ to working/.
   was_calling_back = anchor.has(layout.withdrawing, layout.calling_back_flag)
   if was_calling_back { anchor.subfolder(Tray.working.name).sync() }
   for tray in Tray.all.reversed() { anchor.subfolder(tray.name).sync() }
   if was_calling_back {
     anchor.subfolder(layout.withdrawing).remove(layout.calling_back_flag)
   }
-
-  settled_size = settle_tile_size(anchor.top(), tile_size)
-  Folder { anchor, tile_size: settled_size, lock }
 }
 
 // The first run fixes the size, since the tiles' names and contents depend on it.
