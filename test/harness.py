@@ -4,10 +4,12 @@
 mosaic's folder is always m, and a scene's age is always a day of June 2020.
 """
 import ast
+import contextlib
 import json
 import os
 import subprocess
 import sys
+import time
 
 PROGRAM = os.path.abspath(os.environ["PROGRAM"])
 PATIENCE = 60  # No wait should come near this many seconds.
@@ -31,6 +33,11 @@ def put(path, day, x=0, y=0, mask=("..", ".."), **more):
     """Puts a scene in the mosaic's folder, as in put("inbox/a", 1)."""
     scene = {"captured": f"2020-06-{day:02}T10:00:00Z", "x": x, "y": y, "mask": mask}
     write(f"m/{path}.json", json.dumps(scene | more))
+
+
+def clear(width, height):
+    """A mask with no cloud."""
+    return ["." * width] * height
 
 
 def withdraw(name):
@@ -100,6 +107,25 @@ def drain(options="", helper="exec cat", exit_code=0, tile_size=2, timeout=PATIE
     run = subprocess.run(line, stderr=subprocess.PIPE, text=True, timeout=timeout)
     assert run.returncode == exit_code, (run.returncode, run.stderr[-1000:])
     return run.stderr
+
+
+@contextlib.contextmanager
+def running(options="", helper="exec cat", tile_size=2):
+    """Gives the worker's process, and kills it at the end. It logs to a file named log."""
+    write_helper(helper)
+    line = command(options, tile_size)
+    with open("log", "w") as log, subprocess.Popen(line, stderr=log) as worker:
+        try:
+            yield worker
+        finally:
+            worker.kill()
+
+
+def wait_for(condition, seconds=PATIENCE):
+    deadline = time.monotonic() + seconds
+    while not condition():
+        assert time.monotonic() < deadline, "gave up waiting"
+        time.sleep(0.02)
 
 
 def run_cases(after_each=lambda: None):
