@@ -4,37 +4,27 @@
 It takes some minutes. Run it with PROGRAM set to the built program.
 Arguments: how many scenes, and a scene's side in cells.
 """
-import json
 import os
 import resource
-import subprocess
 import sys
 import tempfile
 import time
 
+sys.path.append(os.path.join(os.path.dirname(__file__), "..", "test"))
+from harness import clear, drain, put
+
 count, side = map(int, sys.argv[1:] or (8, 5490))
-PROGRAM = os.path.abspath(os.environ["PROGRAM"])
 TILE = 64
 
 with tempfile.TemporaryDirectory() as top:
     os.chdir(top)
-    os.makedirs("m/inbox")
-    with open("helper", "w") as file:
-        file.write("#!/bin/sh\nexec cat\n")
-    os.chmod("helper", 0o755)
-    mask = ["." * side] * side
     for i in range(count):
-        scene = {"captured": "2020-01-01T00:00:00Z", "x": i * side, "y": 0, "mask": mask}
-        with open(f"m/inbox/s{i}.json", "w") as file:
-            json.dump(scene, file)
+        put(f"inbox/s{i}", 1, x=i * side, mask=clear(side, side))
 
     began = time.monotonic()
-    run = subprocess.run(
-        [PROGRAM, "m", "--helper", "./helper", "--once"], stderr=subprocess.PIPE, text=True
-    )
+    drain(tile_size=None, timeout=None)
     peak = resource.getrusage(resource.RUSAGE_CHILDREN).ru_maxrss * 1024
     print(f"{time.monotonic() - began:.0f} s, {peak / 1e9:.2f} GB")
-    assert run.returncode == 0, run.stderr[-1000:]
     assert len(os.listdir("m/done")) == count
     assert len(os.listdir("m/tiles")) == -(-count * side // TILE) * -(-side // TILE)
     assert peak < 4e9

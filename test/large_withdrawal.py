@@ -4,56 +4,50 @@
 Arguments: the ground's side and the bad scene's side, in tiles. done/ has scenes of 4 by 4 tiles
 that cover the ground twice.
 """
-import json
 import os
 import resource
 import subprocess
 import sys
 import time
 
+from harness import clear, command, expect_tile, put, put_tile, source, withdraw, write_helper
+
 ground, bad = map(int, sys.argv[1:] or (64, 16))
 TILE, SIDE = 64, 4
-DAYS = {"old": "2020-01-01", "new": "2020-01-02", "bad": "2020-01-03"}
+DAYS = {"old": 1, "new": 2, "bad": 3, "pulse": 4}
 
 
-def put(path, day, column, row, tiles):
-    scene = {"captured": f"{day}T00:00:00Z", "x": column * TILE, "y": row * TILE}
-    with open(f"m/{path}.json", "w") as file:
-        json.dump(scene | {"mask": ["." * tiles * TILE] * (tiles * TILE)}, file)
+def name_of(kind, column, row):
+    return f"{kind}{column // SIDE}_{row // SIDE}" if kind in ("old", "new") else kind
 
 
-def tile_of(kind, column, row):
-    name = "bad" if kind == "bad" else f"{kind}{column // SIDE}_{row // SIDE}"
-    source = f'{{"scene":"{name}","captured":"{DAYS[kind]}T00:00:00.000Z","sky":"clear"}}'
-    return f'{{"size":{TILE},"sources":[{source}],"cells":[{"0," * (TILE**2 - 1)}0]}}\n'
+def put_square(tray, kind, column, row, tiles):
+    mask = clear(tiles * TILE, tiles * TILE)
+    put(f"{tray}/{name_of(kind, column, row)}", DAYS[kind], column * TILE, row * TILE, mask)
 
 
-def start():
-    command = [os.environ["PROGRAM"], "m", "--helper", "./helper", "--retry-after", "20ms"]
-    return subprocess.Popen([*command, "--max-cells", "4000000"], stderr=subprocess.PIPE, text=True)
+def filled_by(kind, column, row):
+    """A tile's name, its cells and their one source."""
+    return f"{column}_{row}", [0] * TILE**2, source(name_of(kind, column, row), DAYS[kind])
 
 
-for folder in ["inbox", "done", "tiles", "withdraw"]:
-    os.makedirs(f"m/{folder}")
 places = [(column, row) for column in range(ground) for row in range(ground)]
 for column, row in places:
-    with open(f"m/tiles/{column}_{row}.json", "w") as file:
-        file.write(tile_of("bad" if max(column, row) < bad else "new", column, row))
+    put_tile(*filled_by("bad" if max(column, row) < bad else "new", column, row), size=TILE)
     if column % SIDE == row % SIDE == 0:
         for kind in ["old", "new"]:
-            put(f"done/{kind}{column // SIDE}_{row // SIDE}", DAYS[kind], column, row, SIDE)
-put("done/bad", DAYS["bad"], 0, 0, bad)
+            put_square("done", kind, column, row, SIDE)
+put_square("done", "bad", 0, 0, bad)
 print(len(places), "tiles,", len(os.listdir("m/done")), "scenes in done/")
 
 # This scene's helper is started over and over, and shows whether the worker is getting on.
-put("inbox/pulse", "2020-02-01", ground, ground, 1)
-with open("helper", "w") as file:
-    file.write("#!/bin/sh\ncase $1 in *pulse.json) exit 75 ;; esac\nexec cat\n")
-os.chmod("helper", 0o755)
-open("m/withdraw/bad.txt", "w").close()
+put_square("inbox", "pulse", ground, ground, 1)
+write_helper("[ $name != pulse ] || exit 75; exec cat")
+withdraw("bad")
 os.sync()
 
-worker = start()
+arguments = command("--retry-after 20ms --max-cells 4000000", tile_size=None)
+worker = subprocess.Popen(arguments, stderr=subprocess.PIPE, text=True)
 try:
     began = last_pulse = time.monotonic()
     longest_gap, closed_at, unsettled = 0, None, 0
@@ -74,7 +68,7 @@ try:
     assert longest_gap < 3
 
     # No tile names this one, so the worker is only reading when the signal comes.
-    open("m/withdraw/old0_0.txt", "w").close()
+    withdraw("old0_0")
     while not os.path.exists("m/withdrawn/old0_0.json"):
         assert worker.poll() is None
         time.sleep(0.01)
@@ -89,5 +83,4 @@ finally:
 peak = resource.getrusage(resource.RUSAGE_CHILDREN).ru_maxrss * 1024
 print(f"the peak was {peak / 1e6:.0f} MB")
 for column, row in places:
-    with open(f"m/tiles/{column}_{row}.json") as file:
-        assert file.read() == tile_of("new", column, row), (column, row)
+    expect_tile(*filled_by("new", column, row), size=TILE)

@@ -6,15 +6,14 @@ when it started, and whether any of them was still there.
 """
 import concurrent.futures
 import itertools
-import json
 import os
-import subprocess
 
-PROGRAM = os.path.abspath(os.environ["PROGRAM"])
+from harness import drain, put, read
+
 LINGER, GRACE = 2, 3
 SLACK = 1.5  # For a busy machine. It's less than either of those.
 
-HELPER = """#!/bin/sh
+HELPER = """
 if [ -e began ]; then
   [ -e next ] || { date +%s.%N > next; flock -n alive true || touch overlapped; }
   exec cat
@@ -35,7 +34,7 @@ WAYS = {
 
 MERGED, PUT_OFF = "replaced 4 cells", "the helper said to try later"
 LEFT, LATE = "the helper failed: it left a process running", "the helper failed: it took too long"
-CANCEL = "mv better.json m/inbox; sleep 60"
+CANCEL = "mv m/later/better.json m/inbox; sleep 60"
 
 
 def cases():
@@ -59,36 +58,33 @@ def cases():
         yield f"({WAYS[way].format(60)}); {CANCEL}", "1m", "overtaken", gone - 1
 
 
-def check(number, ending, timeout, verdict, free_after):
-    def path(name):
-        return f"{number}/{name}"
+def check(folder, ending, timeout, verdict, free_after):
+    """Returns what went wrong, if anything did."""
+    os.mkdir(folder)
+    os.chdir(folder)
+    put("inbox/a", 2)
+    put("inbox/b", 1, x=2)
+    put("later/better", 3)
+    options = f"--helpers 1 --retry-after 10ms --timeout {timeout}"
+    try:
+        log = drain(options, HELPER + ending, timeout=50)
+    except AssertionError as failure:
+        return f"{ending!r}, {timeout}: {failure}"
 
-    os.makedirs(path("m/inbox"))
-    for name, day, x in [("m/inbox/a", 2, 0), ("m/inbox/b", 1, 2), ("better", 3, 0)]:
-        scene = {"captured": f"2020-01-{day:02}T00:00:00Z", "x": x, "y": 0, "mask": ["..", ".."]}
-        with open(path(f"{name}.json"), "w") as file:
-            json.dump(scene, file)
-
-    # Another thread's child could inherit the file while it's open, and then it couldn't be run.
-    subprocess.run(["sh", "-c", "cat > helper; chmod +x helper"], input=HELPER + ending, text=True,
-                   cwd=path(""), check=True)
-    command = [PROGRAM, "m", "--helper", "./helper", "--tile-size", "2", "--once", "--helpers", "1"]
-    command += ["--retry-after", "10ms", "--timeout", timeout]
-    run = subprocess.run(command, cwd=path(""), stderr=subprocess.PIPE, text=True, timeout=50)
-    with open(path("began")) as began, open(path("next")) as following:
-        took = float(following.read()) - float(began.read())
-
-    told = [line for line in run.stderr.splitlines() if line.startswith('"a" on tile')][1]
-    overlapped = os.path.exists(path("overlapped"))
-    is_right = run.returncode == 0 and told == f'"a" on tile 0_0: {verdict}' and not overlapped
+    took = float(read("next")) - float(read("began"))
+    told = [line for line in log.splitlines() if line.startswith('"a" on tile')][1]
+    overlapped = os.path.exists("overlapped")
+    is_right = told == f'"a" on tile 0_0: {verdict}' and not overlapped
 
     # A time limit begins a little before the helper can read the clock.
     earliest = free_after - 0.5 if timeout == "1s" else free_after
     if not (is_right and earliest <= took < free_after + SLACK):
-        return f"{ending!r}, {timeout}: {told}, exit {run.returncode}, {took=:.2f}, {overlapped=}"
+        return f"{ending!r}, {timeout}: {told}, {took=:.2f}, {overlapped=}"
 
 
-with concurrent.futures.ThreadPoolExecutor(8) as pool:
-    runs = [pool.submit(check, number, *case) for number, case in enumerate(cases())]
-wrong = [run.result() for run in runs if run.result()]
-assert not wrong, "\n".join([f"{len(wrong)} of {len(runs)} went wrong", *wrong])
+# The cases run in processes and not in threads, since each changes to a folder of its own.
+if __name__ == "__main__":
+    with concurrent.futures.ProcessPoolExecutor(8) as pool:
+        runs = [pool.submit(check, f"{os.getcwd()}/{i}", *case) for i, case in enumerate(cases())]
+    wrong = [run.result() for run in runs if run.result()]
+    assert not wrong, "\n".join([f"{len(wrong)} of {len(runs)} went wrong", *wrong])

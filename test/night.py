@@ -4,24 +4,23 @@
 Arguments: how many scenes, a scene's side and the ground's side, in cells.
 """
 import datetime
-import json
 import os
 import random
-import subprocess
 import sys
 import time
+
+from harness import drain, put, read_tile, write
 
 count, side, ground = map(int, sys.argv[1:] or (300, 160, 512))
 TILE = 64
 random.seed(1)
 
 # It prints its window of the true mask, which is kept beside the mosaic's folder.
-HELPER = """#!/bin/sh
-name=${1##*/}
+HELPER = """
 awk -v x=$2 -v y=$3 -v w=$4 -v h=$5 '
   NR == 1 { left = $1; top = $2; next }
   NR - 2 >= y - top + h { exit }
-  NR - 2 >= y - top { print substr($0, x - left + 1, w) }' "truth/${name%.json}"
+  NR - 2 >= y - top { print substr($0, x - left + 1, w) }' "truth/$name"
 """
 
 
@@ -34,12 +33,6 @@ def add_clouds(rows, clouds):
     return [row.decode() for row in rows]
 
 
-os.makedirs("m/inbox")
-os.makedirs("truth")
-with open("helper", "w") as file:
-    file.write(HELPER)
-os.chmod("helper", 0o755)
-
 # The scenes are made oldest first, so the last one to mark a cell is its newest.
 newest = {mark: [[None] * ground for _ in range(ground)] for mark in ".#"}
 pieces = 0
@@ -49,22 +42,16 @@ for age, number in enumerate(random.sample(range(count), count)):
     rows = [bytearray(b"." * side) for _ in range(side)]
     rough = add_clouds(rows, random.randrange(12))
     truth = add_clouds(rows, random.randrange(3))
-    captured = datetime.datetime(2020, 1, 1) + datetime.timedelta(minutes=age)
-    with open(f"m/inbox/{name}.json", "w") as file:
-        json.dump({"captured": captured.isoformat() + "Z", "x": x, "y": y, "mask": rough}, file)
-    with open(f"truth/{name}", "w") as file:
-        file.write("\n".join([f"{x} {y}"] + truth) + "\n")
+    captured = datetime.datetime(2020, 6, 1) + datetime.timedelta(minutes=age)
+    put(f"inbox/{name}", 1, x, y, rough, captured=captured.isoformat() + "Z")
+    write(f"truth/{name}", "\n".join([f"{x} {y}"] + truth) + "\n")
     pieces += ((x + side - 1) // TILE - x // TILE + 1) * ((y + side - 1) // TILE - y // TILE + 1)
     for down, row in enumerate(truth):
         for across, mark in enumerate(row):
             newest[mark][y + down][x + across] = name
 
 began = time.monotonic()
-run = subprocess.run(
-    [os.environ["PROGRAM"], "m", "--helper", "./helper", "--once"], stderr=subprocess.PIPE, text=True
-)
-assert run.returncode == 0, run.stderr[-1000:]
-started = run.stderr.count(": started")
+started = drain(helper=HELPER, tile_size=None, timeout=None).count(": started")
 print(f"corrected {started} of {pieces} pieces in {time.monotonic() - began:.1f} s")
 assert started < pieces / 2
 assert len(os.listdir("m/done")) == count and not os.listdir("m/receipts")
@@ -72,9 +59,8 @@ assert len(os.listdir("m/done")) == count and not os.listdir("m/receipts")
 for row in range(ground // TILE):
     for column in range(ground // TILE):
         tile = {"cells": [None] * TILE**2}
-        if os.path.exists(path := f"m/tiles/{column}_{row}.json"):
-            with open(path) as file:
-                tile = json.load(file)
+        if os.path.exists(f"m/tiles/{column}_{row}.json"):
+            tile = read_tile(f"{column}_{row}")
         for i, position in enumerate(tile["cells"]):
             x, y = column * TILE + i % TILE, row * TILE + i // TILE
             if newest["."][y][x]:
