@@ -4,7 +4,7 @@ import os
 import signal
 
 from harness import (
-    PATIENCE, drain, expect_tile, put, read, run_cases, running, source, sources, wait_for,
+    PATIENCE, calls, drain, expect_tile, put, read, run_cases, running, source, sources, wait_for,
 )
 
 # The scene named slow gets a helper that waits for a child, and notes that child's process ID.
@@ -21,6 +21,35 @@ def _is_sleeper_gone():
     except ProcessLookupError:
         return True
     return False
+
+
+def a_helper_gets_its_window_and_rough_mask_and_overrules_that_only_within_the_footprint():
+    put("inbox/a", 1, x=1, y=1, mask=["#.-", "..."])
+    helper = r"""echo "$*" > arguments; cat > rough; printf '.#.\r\n-..\r\n'"""
+    assert '"a" on tile 0_0: replaced 4 cells' in drain(helper=helper, tile_size=4)
+    assert read("arguments").endswith("m/working/a.json 1 1 3 2\n")
+    assert read("rough") == "#.-\n...\n"
+    cells = [None] * 4 + [None, 0, 1, None] + [None, None, 0, 0] + [None] * 4
+    expect_tile("0_0", cells, source("a", 1), source("a", 1, "cloudy"), size=4)
+
+
+def an_overtaken_piece_comes_back_when_its_rival_finds_cloud():
+    put("inbox/a", 1)
+    put("later/b", 2)
+    assert '"a" on tile 0_0: overtaken' in drain(helper=r"""
+        [ $name = a ] || { printf '..\n#.\n'; exit; }
+        [ -e m/later/b.json ] || exec cat
+        mv m/later/b.json m/inbox; exec sleep 100""")
+    assert calls() == ["a", "b", "a"]
+    expect_tile("0_0", [0, 0, 1, 0], source("b", 2), source("a", 1))
+
+
+def a_fallback_only_gets_a_helper_once_its_rival_has_run_out_of_time_three_times():
+    put("inbox/old", 1)
+    put("inbox/new", 2)
+    helper = "[ $name = old ] || exec sleep 100; cat"
+    log = drain("--retry-after 50ms --timeout 700ms", helper, exit_code=3)
+    assert '"old" on tile 0_0: replaced 4 cells' in log and calls() == ["new"] * 3 + ["old"]
 
 
 def a_helper_that_never_stops_printing_fails_and_unexpected_cloud_revives_a_runner_up():

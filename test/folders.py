@@ -2,7 +2,7 @@
 """Does to the built program's folder what an operator might, with real helpers."""
 import os
 
-from harness import drain, put, run_cases, source, sources, tile_text, withdraw, write
+from harness import drain, put, put_tile, run_cases, source, sources, tile_text, withdraw, write
 
 
 def _replace_by_a_copy_with_a_newer_view(replace):
@@ -61,6 +61,18 @@ def a_link_in_done_holds_its_name_and_a_withdrawal_logs_it():
     withdraw("a")
     drain()
     assert os.path.islink("m/withdrawn/a.json") and os.listdir("archive") == ["a.json"]
+
+
+def a_tile_whose_cells_name_no_source_stops_the_worker():
+    put_tile("0_0", [0] * 4)
+    put("inbox/a", 1)
+    assert "is damaged" in drain(exit_code=1)
+
+
+def the_tile_size_can_not_be_changed():
+    write("m/grid.json", '{"tile_size":2}\n')
+    put("inbox/a", 1)
+    assert "tile size is 2, and can't be changed" in drain(exit_code=1, tile_size=3)
 
 
 run_cases()

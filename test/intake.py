@@ -2,7 +2,19 @@
 """Puts files in the built program's inbox that it mustn't take for new scenes."""
 import os
 
-from harness import drain, put, run_cases
+from harness import calls, drain, put, run_cases
+
+
+def a_repeat_is_removed_a_scene_from_the_future_is_rejected_and_other_files_are_left():
+    put("done/a", 1)
+    put("inbox/a", 1)
+    put("inbox/ahead", 1, captured="2207-06-01T10:00:00Z")
+    put("inbox/.part", 2)
+    put("inbox/b", 2)
+    os.rename("m/inbox/b.json", "m/inbox/b.tif")
+    drain(exit_code=3)
+    assert calls() == [] and sorted(os.listdir("m/inbox")) == [".part.json", "b.tif"]
+    assert os.listdir("m/done") == ["a.json"] and os.listdir("m/rejected") == ["ahead.json"]
 
 
 def a_scene_that_is_sent_again_as_a_hard_link_leaves_the_inbox():
