@@ -6,8 +6,8 @@ import sim
 import tasks
 import unix
 import server/scenarios {
-  becomes_true, power_loss, read_file, remove_file, run_command, set_disk_fault, start_command,
-  wait, write_file,
+  HostProcess, becomes_true, power_loss, read_file, remove_file, run_command, set_disk_fault,
+  start_command, wait, write_file,
 }
 import ./cells { Sky }
 import ./layout { Tray }
@@ -16,6 +16,8 @@ import ./samples { picture }
 import ./tile_files
 
 with scenarios
+
+// ---- The scenes, and the fake helper that corrects them ----
 
 // A scene's file. The fake helper takes its orders from the fields after `mask`.
 data Scene is Json {
@@ -40,6 +42,8 @@ fn scene(day: Int, rough: Str, truth: Str? = none, seconds: Int = 10) -> Scene {
   }
 }
 
+fn revised(revision: Int, sent: Scene) -> Scene { Scene { ..sent, revision } }
+
 fn is_storage_down(asked: Scene) -> Bool {
   if asked.outage_seconds == 0 { return false }
   io.append_lines("calls", "{Clock.now().ms()}\n")
@@ -61,11 +65,24 @@ fn correct_piece() -> u8 {
   asked.exit_code
 }
 
+// Has the next helpers for a scene run these steps, and exit with these codes.
+fn exit_with(name: Str, codes: [Int], steps: [exec.ScriptStep] = []) {
+  for code in codes {
+    script = exec.Script { code, steps: copy steps }
+    Exec.register_once("correct", script, ["./m/working/{name}.json"])
+  }
+}
+
+fn ignore_sigterm(name: Str) {
+  script = exec.Script { ignores_signals: true, steps: [:read_to_end, :sleep(1h)] }
+  Exec.register("correct", script, ["./m/working/{name}.json"])
+}
+
+// ---- Running the worker ----
+
 fn with_machine(story: fn()) {
   scenarios.run(main, autostart: false, other_programs: _ => correct_piece() catch _ { 99 }, story)
 }
-
-fn send(name: Str, sent: Scene) { write_file("m/inbox/{name}.json", json.encode(sent)) }
 
 const command = "m --helper correct --tile-size 2"
 
@@ -75,6 +92,59 @@ fn drain(more: Str = "", exit_code: Int = 0) -> Text {
   expect ran.exit_code == exit_code
   ran.stderr
 }
+
+// Runs the worker to its end, and does `meanwhile` after it has run for `delay`.
+fn drain_while(delay: Duration, more: Str, exit_code: Int = 0, meanwhile: concurrent fn()) -> Text {
+  (log, _) = tasks.all(
+    () => drain(more, exit_code),
+    () => {
+      wait(delay)
+      meanwhile()
+    },
+  )
+  log
+}
+
+fn kill(process: HostProcess) {
+  process.signal(:kill)
+  expect process.wait_for_exit(5s) == 137
+}
+
+// Sends SIGTERM, which the worker has to obey in this time.
+fn terminate(process: HostProcess, time: Duration = 5s) {
+  process.signal(:term)
+  expect process.wait_for_exit(time) == 143
+}
+
+// ---- What its users do to the folder ----
+
+fn send(name: Str, sent: Scene) { write_file("m/inbox/{name}.json", json.encode(sent)) }
+
+// A helper may have been killed on every try. The operator then sends its scene again.
+fn resend_failed(names: [Str]) {
+  for name in names {
+    if read_file("m/failed/{name}.json") is some(contents) {
+      remove_file("m/failed/{name}.json")
+      write_file("m/inbox/{name}.json", contents)
+    }
+  }
+}
+
+fn withdraw(name: Str) { write_file("m/withdraw/{name}.txt", "It's hazy.") }
+
+// The bad scene b holds cells of two tiles. d is in done/. w is still in working/, with a receipt
+// for the first tile, and only d covers the second. k holds the one cell that b doesn't.
+fn prepare_withdrawal() {
+  send("d", Scene { ..scene(1, ".. ..", seconds: 1), x: 2 })
+  send("k", Scene { ..scene(9, ".", seconds: 1), x: 3 })
+  send("b", scene(5, ".... ....", seconds: 1))
+  _ = drain()
+  write_file("m/working/w.json", json.encode(scene(2, ".. ..", seconds: 1)))
+  write_file("m/receipts/w/0_0", "")
+  withdraw("b")
+}
+
+// ---- What came of it ----
 
 fn tile(name: Str = "0_0") -> Text {
   contents = read_file("m/tiles/{name}.json") else return "----"
@@ -92,6 +162,26 @@ fn trays_of(name: Str) -> Text {
 fn has_day(file: Str, day: Int, suffix: Str = "") -> Bool {
   read_file("m/{file}.json{suffix}") is some(text) and text.contains("2027-01-{day.zero_pad(2)}T")
 }
+
+fn is_withdrawn(name: Str) -> Bool {
+  read_file("m/withdrawn/{name}.txt") is not none and read_file("m/withdraw/{name}.txt") is none
+}
+
+fn starts(log: Str) -> List<Text> {
+  log.lines().filter_map(line => copy try line.strip_suffix(": started"))
+}
+
+// When each helper started, in milliseconds since the first did, for scenes that have an outage.
+fn call_times() -> List<Int> {
+  times = (read_file("calls") else "").lines().filter_map(line => line.to_int())
+  times.map(time => time - times[0])
+}
+
+// Small ranges, so that generated scenes often overlap.
+type Column = Int where 0 <= it <= 3
+type Day = Int where 1 <= it <= 4
+type Few = Int where 1 <= it <= 4
+type Revision = Int where 0 <= it <= 2
 
 test "unexpected cloud revives a runner-up, on that tile alone" {
   with_machine(() => {
@@ -147,12 +237,6 @@ test "a backlog outlasts an outage of two seconds" {
   })
 }
 
-// When each helper started, in milliseconds since the first did, for scenes that have an outage.
-fn call_times() -> List<Int> {
-  times = (read_file("calls") else "").lines().filter_map(line => line.to_int())
-  times.map(time => time - times[0])
-}
-
 test "a piece is tried again as soon as its wait is over, and the log says how long that is" {
   with_machine(() => {
     (option, delay) = each(("", 5m), ("--retry-after 700ms", 700ms))
@@ -165,14 +249,6 @@ test "a piece is tried again as soon as its wait is over, and the log says how l
       expect delay.ms() <= times[i + 1] - times[i] < delay.ms() + 100
     }
   })
-}
-
-// Has the next helpers for a scene run these steps, and exit with these codes.
-fn exit_with(name: Str, codes: [Int], steps: [exec.ScriptStep] = []) {
-  for code in codes {
-    script = exec.Script { code, steps: copy steps }
-    Exec.register_once("correct", script, ["./m/working/{name}.json"])
-  }
 }
 
 test "exiting with 75 costs a wait but no try, even if the helper prints why" {
@@ -241,10 +317,6 @@ test "a signal stops a worker that's sitting out a wait, and a restart forgets t
   })
 }
 
-type Column = Int where 0 <= it <= 3
-type Day = Int where 1 <= it <= 4
-type Few = Int where 1 <= it <= 4
-type Revision = Int where 0 <= it <= 2
 type UnderTenMinutes = Int where 1 <= it < 600
 
 data Strip { x: Column, width: Few, day: Day }
@@ -338,18 +410,6 @@ test "scenes are taken up newest first, as many at a time as --max-cells has roo
   })
 }
 
-// Runs the worker to its end, and does `meanwhile` after it has run for `delay`.
-fn drain_while(delay: Duration, more: Str, exit_code: Int = 0, meanwhile: concurrent fn()) -> Text {
-  (log, _) = tasks.all(
-    () => drain(more, exit_code),
-    () => {
-      wait(delay)
-      meanwhile()
-    },
-  )
-  log
-}
-
 test "a better scene that arrives cancels a running piece, which cloud then revives" {
   with_machine(() => {
     send("a", scene(1, ".. ..", seconds: 60))
@@ -366,11 +426,6 @@ test "a better scene that arrives cancels a running piece, which cloud then revi
     ]
     expect tile() == "BBAB"
   })
-}
-
-fn ignore_sigterm(name: Str) {
-  script = exec.Script { ignores_signals: true, steps: [:read_to_end, :sleep(1h)] }
-  Exec.register("correct", script, ["./m/working/{name}.json"])
 }
 
 test "a canceled helper that ignores SIGTERM keeps its place until it's killed, 3 seconds later" {
@@ -435,8 +490,7 @@ test "a helper's time limit holds while a batch of scenes is taken in" {
     for i in 0..50 { send("empty{i}", scene(1, "-- --")) }
     wait(5s)
     expect Exec.signals.has(:term) and trays_of("empty9") == "inbox"
-    process.signal(:kill)
-    expect process.wait_for_exit(5s) == 137
+    kill(process)
   })
 }
 
@@ -479,8 +533,7 @@ test "whatever the worker is busy with, a helper is stopped and killed within a 
     expect becomes_true(4s, () => Exec.signals.has(:kill))
     expect becomes_true(1m, () => trays_of("wide") == "done")
     expect tile("25_0") == "WIDEWIDE--"
-    process.signal(:kill)
-    expect process.wait_for_exit(5s) == 137
+    kill(process)
   })
 }
 
@@ -516,8 +569,8 @@ test "a scene that waits for room keeps its name, and its progress from an earli
     send("a", scene(1, ".... ...#", truth: "#... ...#"))
     process = start_command("{command} --helpers 1")
     wait(15s)
-    process.signal(:kill)
-    expect process.wait_for_exit(5s) == 137 and tile("0_0") == "aAAA"
+    kill(process)
+    expect tile("0_0") == "aAAA"
 
     send("b", Scene { ..scene(2, ".."), x: 4 })
     log = drain_while(5s, "--max-cells 8", exit_code: 3, () => {
@@ -624,8 +677,8 @@ test "a name that's free again gets no receipt from the scene that had it" {
     send("a", scene(2, ".. .."))
     process = start_command(command)
     wait(5s)
-    process.signal(:kill)
-    expect process.wait_for_exit(5s) == 137 and tile() == "aaaa"
+    kill(process)
+    expect tile() == "aaaa"
     _ = drain()
     expect tile() == "AAAA"
   })
@@ -688,8 +741,7 @@ test "a scene that replaces another as that is being taken in is the one that's 
     send("a", scene(2, ".. .."))
     wait(1m)
     expect trays_of("a") == "done" and has_day("done/a", 2) and has_day("tiles/0_0", 2)
-    process.signal(:term)
-    expect process.wait_for_exit(5s) == 143
+    terminate(process)
   })
 }
 
@@ -755,8 +807,8 @@ test "the worker waits for scenes until it's stopped, and keeps a second worker 
 
     send("b", scene(2, ".. .."))
     wait(5s)
-    process.signal(:term)
-    expect process.wait_for_exit(5s) == 143 and Exec.signals.has(:term)
+    terminate(process)
+    expect Exec.signals.has(:term)
     expect tile() == "AAAA" and trays_of("b") == "working"
   })
 }
@@ -770,8 +822,8 @@ test "SIGTERM stops the worker partway through moving a batch of scenes" {
     for i in 0..50 { send("empty{i}", scene(1, "-- --")) }
     tray = each("working", "done")
     expect becomes_true(1m, () => trays_of("empty0") == tray)
-    process.signal(:term)
-    expect process.wait_for_exit(2s) == 143 and Exec.signals.has(:term)
+    terminate(process, 2s)
+    expect Exec.signals.has(:term)
   })
 }
 
@@ -781,21 +833,11 @@ test "a restart keeps the fallback, and doesn't repeat a piece that turned out c
     send("b", scene(2, ".... ...#", truth: "#... ...#"))
     process = start_command("{command} --helpers 1")
     wait(15s)
-    process.signal(:kill)
-    expect process.wait_for_exit(5s) == 137 and tile("0_0") == "bBBB" and tile("1_0") == "----"
+    kill(process)
+    expect tile("0_0") == "bBBB" and tile("1_0") == "----"
     expect not drain().contains(`"b" on tile 0_0`)
     expect tile("0_0") == "ABBB" and tile("1_0") == "BBBb"
   })
-}
-
-// A helper may have been killed on every try. The operator then sends its scene again.
-fn resend_failed(names: [Str]) {
-  for name in names {
-    if read_file("m/failed/{name}.json") is some(contents) {
-      remove_file("m/failed/{name}.json")
-      write_file("m/inbox/{name}.json", contents)
-    }
-  }
 }
 
 test "whatever fails, no scene is lost and the next run ends with the same tiles" {
@@ -897,12 +939,6 @@ test "a bad command line exits with 2" {
       )
     ).exit_code == 2
   })
-}
-
-fn withdraw(name: Str) { write_file("m/withdraw/{name}.txt", "It's hazy.") }
-
-fn is_withdrawn(name: Str) -> Bool {
-  read_file("m/withdrawn/{name}.txt") is not none and read_file("m/withdraw/{name}.txt") is none
 }
 
 test "a withdrawn scene's cells are emptied, wherever its file is, and its tiles stay" {
@@ -1022,10 +1058,6 @@ test "a withdrawn scene gives up its room, or its place in line" {
   })
 }
 
-fn starts(log: Str) -> List<Text> {
-  log.lines().filter_map(line => copy try line.strip_suffix(": started"))
-}
-
 test "runners-up come back from done/ best first, whether they were corrected or beaten" {
   with_machine(() => {
     send("t", scene(3, ".# .."))
@@ -1066,8 +1098,8 @@ test "a runner-up gets no helper where its footprint covers no emptied cell, eve
     if each(true, false) {
       process = start_command(command)
       wait(5s)
-      process.signal(:kill)
-      expect process.wait_for_exit(5s) == 137 and is_withdrawn("b")
+      kill(process)
+      expect is_withdrawn("b")
       power_loss()
     }
 
@@ -1107,18 +1139,6 @@ test "a scene that's still taken up competes again, whether its piece was correc
     withdraw("b")
     expect process.wait_for_exit(10m) == 0 and tile() == "AAAA" and tile("1_0") == "AAAa"
   })
-}
-
-// The bad scene b holds cells of two tiles. d is in done/. w is still in working/, with a receipt
-// for the first tile, and only d covers the second. k holds the one cell that b doesn't.
-fn prepare_withdrawal() {
-  send("d", Scene { ..scene(1, ".. ..", seconds: 1), x: 2 })
-  send("k", Scene { ..scene(9, ".", seconds: 1), x: 3 })
-  send("b", scene(5, ".... ....", seconds: 1))
-  _ = drain()
-  write_file("m/working/w.json", json.encode(scene(2, ".. ..", seconds: 1)))
-  write_file("m/receipts/w/0_0", "")
-  withdraw("b")
 }
 
 fn expect_no_harm_from_withdrawal() {
@@ -1290,8 +1310,7 @@ test "a runner-up that was dropped during its wait comes back from done/ no soon
     expect becomes_true(1m, () => trays_of("a") == "done")
     withdraw("b")
     expect becomes_true(6m, () => tile() == "AAAA") and call_times()[1] >= 5m.ms()
-    process.signal(:term)
-    expect process.wait_for_exit(5s) == 143
+    terminate(process)
   })
 }
 
@@ -1321,8 +1340,7 @@ test "during a long search, scenes are corrected, requests are taken and a signa
       expect becomes_true(5m, () => ["a", "b", "c"].all(name => is_withdrawn(name)))
     }
 
-    process.signal(:term)
-    expect process.wait_for_exit(2s) == 143
+    terminate(process, 2s)
     set_disk_fault(:ok)
     _ = drain()
     expect ["a", "b", "c"].all(name => is_withdrawn(name)) and tile("1_0") == "----"
@@ -1343,6 +1361,7 @@ data Delivery {
 }
 
 fn Delivery.rank(self) -> (Int, Int) { (@day, @revision else 0) }
+
 fn Delivery.sky_at(self, x: Int) -> Sky? { try @skies.get(x - @x) }
 
 test "whenever scenes arrive and are withdrawn, each cell ends with the best view that's left" (
@@ -1370,15 +1389,13 @@ test "whenever scenes arrive and are withdrawn, each cell ends with the best vie
 
       wait(1s)
       if killed_at == second {
-        process.signal(:kill)
-        expect process.wait_for_exit(5s) == 137
+        kill(process)
         process = start_command(options)
       }
     }
 
     wait(30s)
-    process.signal(:term)
-    expect process.wait_for_exit(5s) == 143
+    terminate(process)
     left = deliveries[..].filter(delivery => delivery.withdrawn_at is none)
     for x in 0..6 {
       contents = read_file("m/tiles/{x / 2}_0.json")
@@ -1406,8 +1423,6 @@ test "whenever scenes arrive and are withdrawn, each cell ends with the best vie
     }
   })
 }
-
-fn revised(revision: Int, sent: Scene) -> Scene { Scene { ..sent, revision } }
 
 test "the highest revision goes first, and withdrawing it brings back the next highest" {
   with_machine(() => {
@@ -1544,7 +1559,9 @@ test "whenever the folder is replaced by a copy, the worker changes nothing in t
   with_machine(() => replace_folder_at(each(1..=last_busy_operation), :by_a_copy))
 }
 
-test "nor does it if a link is switched, or the folder is moved away" (operation: BusyOperation) {
+test "whenever a link is switched or the folder is moved away, the worker changes nothing there" (
+  operation: BusyOperation,
+) {
   set_time_limit(120s)
   with_machine(() => replace_folder_at(operation, each(:by_a_switched_link, :by_nothing)))
 }
