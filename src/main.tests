@@ -1,10 +1,10 @@
-// These tests run the real main on a simulated machine, with a fake helper as its child processes.
+// Runs the real main on a simulated machine, with a fake helper as its child processes. The tests
+// that do so are in end_to_end/, with a file for each subject. This has what they share.
 import exec
 import file_details
 import json { Json }
 import sim
 import tasks
-import unix
 import server/scenarios {
   HostProcess, becomes_true, power_loss, read_file, remove_file, run_command, set_disk_fault,
   start_command, wait, write_file,
@@ -20,7 +20,7 @@ with scenarios
 // ---- The scenes, and the fake helper that corrects them ----
 
 // A scene's file. The fake helper takes its orders from the fields after `mask`.
-data Scene is Json {
+pub data Scene is Json {
   captured: Text,
   revision: Int? = none,
   x: Int = 0,
@@ -33,7 +33,7 @@ data Scene is Json {
 }
 
 // A scene from a day of January 2027. Spaces separate the rows.
-fn scene(day: Int, rough: Str, truth: Str? = none, seconds: Int = 10) -> Scene {
+pub fn scene(day: Int, rough: Str, truth: Str? = none, seconds: Int = 10) -> Scene {
   Scene {
     captured: "2027-01-{day.zero_pad(2)}T00:00:00Z",
     mask: rough.words().map(row => copy row),
@@ -42,7 +42,7 @@ fn scene(day: Int, rough: Str, truth: Str? = none, seconds: Int = 10) -> Scene {
   }
 }
 
-fn revised(revision: Int, sent: Scene) -> Scene { Scene { ..sent, revision } }
+pub fn revised(revision: Int, sent: Scene) -> Scene { Scene { ..sent, revision } }
 
 fn is_storage_down(asked: Scene) -> Bool {
   if asked.outage_seconds == 0 { return false }
@@ -66,35 +66,40 @@ fn correct_piece() -> u8 {
 }
 
 // Has the next helpers for a scene run these steps, and exit with these codes.
-fn exit_with(name: Str, codes: [Int], steps: [exec.ScriptStep] = []) {
+pub fn exit_with(name: Str, codes: [Int], steps: [exec.ScriptStep] = []) {
   for code in codes {
     script = exec.Script { code, steps: copy steps }
     Exec.register_once("correct", script, ["./m/working/{name}.json"])
   }
 }
 
-fn ignore_sigterm(name: Str) {
+pub fn ignore_sigterm(name: Str) {
   script = exec.Script { ignores_signals: true, steps: [:read_to_end, :sleep(1h)] }
   Exec.register("correct", script, ["./m/working/{name}.json"])
 }
 
 // ---- Running the worker ----
 
-fn with_machine(story: fn()) {
+pub fn with_machine(story: fn()) {
   scenarios.run(main, autostart: false, other_programs: _ => correct_piece() catch _ { 99 }, story)
 }
 
-const command = "m --helper correct --tile-size 2"
+pub const command = "m --helper correct --tile-size 2"
 
 // Runs the worker until it has nothing left to do, and returns its log.
-fn drain(more: Str = "", exit_code: Int = 0) -> Text {
+pub fn drain(more: Str = "", exit_code: Int = 0) -> Text {
   ran = run_command("{command} --once {more}")
   expect ran.exit_code == exit_code
   ran.stderr
 }
 
 // Runs the worker to its end, and does `meanwhile` after it has run for `delay`.
-fn drain_while(delay: Duration, more: Str, exit_code: Int = 0, meanwhile: concurrent fn()) -> Text {
+pub fn drain_while(
+  delay: Duration,
+  more: Str,
+  exit_code: Int = 0,
+  meanwhile: concurrent fn(),
+) -> Text {
   (log, _) = tasks.all(
     () => drain(more, exit_code),
     () => {
@@ -105,23 +110,23 @@ fn drain_while(delay: Duration, more: Str, exit_code: Int = 0, meanwhile: concur
   log
 }
 
-fn kill(process: HostProcess) {
+pub fn kill(process: HostProcess) {
   process.signal(:kill)
   expect process.wait_for_exit(5s) == 137
 }
 
 // Sends SIGTERM, which the worker has to obey in this time.
-fn terminate(process: HostProcess, time: Duration = 5s) {
+pub fn terminate(process: HostProcess, time: Duration = 5s) {
   process.signal(:term)
   expect process.wait_for_exit(time) == 143
 }
 
 // ---- What its users do to the folder ----
 
-fn send(name: Str, sent: Scene) { write_file("m/inbox/{name}.json", json.encode(sent)) }
+pub fn send(name: Str, sent: Scene) { write_file("m/inbox/{name}.json", json.encode(sent)) }
 
 // A helper may have been killed on every try. The operator then sends its scene again.
-fn resend_failed(names: [Str]) {
+pub fn resend_failed(names: [Str]) {
   for name in names {
     if read_file("m/failed/{name}.json") is some(contents) {
       remove_file("m/failed/{name}.json")
@@ -130,11 +135,11 @@ fn resend_failed(names: [Str]) {
   }
 }
 
-fn withdraw(name: Str) { write_file("m/withdraw/{name}.txt", "It's hazy.") }
+pub fn withdraw(name: Str) { write_file("m/withdraw/{name}.txt", "It's hazy.") }
 
 // The bad scene b holds cells of two tiles. d is in done/. w is still in working/, with a receipt
 // for the first tile, and only d covers the second. k holds the one cell that b doesn't.
-fn prepare_withdrawal() {
+pub fn prepare_withdrawal() {
   send("d", Scene { ..scene(1, ".. ..", seconds: 1), x: 2 })
   send("k", Scene { ..scene(9, ".", seconds: 1), x: 3 })
   send("b", scene(5, ".... ....", seconds: 1))
@@ -146,202 +151,42 @@ fn prepare_withdrawal() {
 
 // ---- What came of it ----
 
-fn tile(name: Str = "0_0") -> Text {
+pub fn tile(name: Str = "0_0") -> Text {
   contents = read_file("m/tiles/{name}.json") else return "----"
   picture((tile_files.decode(contents, 2) catch e { panic("{e.reason}") }).cells)
 }
 
 // The subfolders that have this scene.
-fn trays_of(name: Str) -> Text {
+pub fn trays_of(name: Str) -> Text {
   Tray.all
     .filter(tray => read_file("m/{tray.name}/{name}.json") is not none)
     .map(tray => tray.name)
     .join(" ")
 }
 
-fn has_day(file: Str, day: Int, suffix: Str = "") -> Bool {
+pub fn has_day(file: Str, day: Int, suffix: Str = "") -> Bool {
   read_file("m/{file}.json{suffix}") is some(text) and text.contains("2027-01-{day.zero_pad(2)}T")
 }
 
-fn is_withdrawn(name: Str) -> Bool {
+pub fn is_withdrawn(name: Str) -> Bool {
   read_file("m/withdrawn/{name}.txt") is not none and read_file("m/withdraw/{name}.txt") is none
 }
 
-fn starts(log: Str) -> List<Text> {
+pub fn starts(log: Str) -> List<Text> {
   log.lines().filter_map(line => copy try line.strip_suffix(": started"))
 }
 
 // When each helper started, in milliseconds since the first did, for scenes that have an outage.
-fn call_times() -> List<Int> {
+pub fn call_times() -> List<Int> {
   times = (read_file("calls") else "").lines().filter_map(line => line.to_int())
   times.map(time => time - times[0])
 }
 
 // Small ranges, so that generated scenes often overlap.
-type Column = Int where 0 <= it <= 3
-type Day = Int where 1 <= it <= 4
-type Few = Int where 1 <= it <= 4
-type Revision = Int where 0 <= it <= 2
-
-test "unexpected cloud revives a runner-up, on that tile alone" {
-  with_machine(() => {
-    send("a", scene(1, ".... ...."))
-    send("b", scene(2, ".... ....", truth: ".... ...#"))
-    log = drain()
-    expect tile("0_0") == "BBBB" and tile("1_0") == "BBBA"
-    expect log.count("started") == 3 and log.contains(`"a" on tile 1_0: replaced 1 cell`)
-    expect trays_of("a") == "done" and trays_of("b") == "done"
-  })
-}
-
-test "overlapping pieces give the same tile whichever helper finishes first" {
-  with_machine(() => {
-    send("a", scene(1, ".. .#", seconds: each(5, 20)))
-    send("b", scene(2, "#. .."))
-    _ = drain()
-    expect tile() == "ABBB"
-  })
-}
-
-test "a later run spends no helper on a scene that wouldn't improve the tile" {
-  with_machine(() => {
-    send("b", scene(2, ".. .#"))
-    _ = drain()
-    send("a", scene(1, ".. .#"))
-    send("c", scene(3, "## ##"))
-    expect drain().lines() == [`"c": done`, `"a": done`] and tile() == "BBBb"
-  })
-}
-
-test "a piece whose helper keeps failing gives way to its fallback" {
-  with_machine(() => {
-    (broken, reason) = each(
-      (Scene { ..scene(2, ".. .."), exit_code: 3 }, "it exited with 3"),
-      (scene(2, ".. ..", seconds: 100), "it took too long"),
-      (scene(2, ".. ..", truth: ".."), "it didn't print a mask of the window"),
-    )
-    send("a", scene(1, ".. .."))
-    send("b", broken)
-    expect drain("--timeout 30s", exit_code: 3).count(reason) == 3
-    expect tile() == "AAAA" and trays_of("b") == "failed"
-  })
-}
-
-test "a backlog outlasts an outage of two seconds" {
-  set_time_limit(120s)
-  with_machine(() => {
-    sent = Scene { ..scene(1, ".. .."), outage_seconds: 2 }
-    for i in 0..100 { send("s{i}", Scene { ..sent, x: i * 2 }) }
-    _ = drain()
-    for i in 0..100 { expect trays_of("s{i}") == "done" }
-  })
-}
-
-test "a piece is tried again as soon as its wait is over, and the log says how long that is" {
-  with_machine(() => {
-    (option, delay) = each(("", 5m), ("--retry-after 700ms", 700ms))
-    send("a", Scene { ..scene(1, ".. .."), outage_seconds: 3600 })
-    log = drain(option, exit_code: 3)
-    expect log.count("\"a\" on tile 0_0: waits {delay} for its next try") == 2
-    times = call_times()
-    expect times.size == 3
-    for i in 0..2 {
-      expect delay.ms() <= times[i + 1] - times[i] < delay.ms() + 100
-    }
-  })
-}
-
-test "exiting with 75 costs a wait but no try, even if the helper prints why" {
-  with_machine(() => {
-    message = each("", "the storage is down\n")
-    exit_with("a", [1, 75, 75, 1, 75, 75], [:read_to_end, :stdout(message), :sleep(500ms)])
-    send("a", scene(1, ".. .."))
-    began = Clock.monotonic()
-    expect drain("--retry-after 1m").count("waits 60s") == 6 and tile() == "AAAA"
-    expect 6m < Clock.monotonic() - began < 7m
-  })
-}
-
-test "a helper that prints too much is stopped a second later, or at its time limit" {
-  with_machine(() => {
-    (timeout, stopped_at) = each((10m, 3s), (2.4s, 2.4s))
-    exit_with("a", [75], [:read_to_end, :sleep(2s), :stdout("the storage is down\n"), :sleep(1h)])
-    send("a", scene(1, ".. ..", seconds: 1))
-    log = drain_while(0s, "--timeout {timeout} --retry-after 1s", () => {
-      while Exec.calls.is_empty() { wait(10ms) }
-      wait(stopped_at - 200ms)
-      expect not Exec.signals.has(:term)
-      wait(400ms)
-      expect Exec.signals.has(:term)
-    })
-
-    expect log.count("it printed too much") == 1
-  })
-}
-
-test "a canceled helper causes no wait, and what it prints doesn't put off its SIGKILL" {
-  with_machine(() => {
-    steps: List<exec.ScriptStep> = [
-      :read_to_end,
-      :sleep(8s),
-      :stdout("cleaning up\n"),
-      :sleep(each(0s, 1h)),
-    ]
-    script = exec.Script { code: each(1, 75), ignores_signals: true, steps }
-    Exec.register_once("correct", script, ["./m/working/a.json"])
-    send("a", scene(1, ".. .."))
-    began = Clock.monotonic()
-    log = drain_while(5.25s, "--helpers 1", () => {
-      send("b", scene(2, ".. ..", truth: "#. .."))
-      wait(3.6s)
-      expect Exec.calls.size == 2
-    })
-
-    expect not log.contains("waits") and Clock.monotonic() - began < 1m and tile() == "ABBB"
-  })
-}
-
-test "a signal stops a worker that's sitting out a wait, and a restart forgets the wait" {
-  with_machine(() => {
-    send("a", scene(1, ".. .."))
-    send("b", Scene { ..scene(2, ".. ..", truth: "#. .."), outage_seconds: 1 })
-    process = start_command("{command} --once --retry-after 1000000h")
-    wait(1m)
-    (signal, exit_code) = each((unix.SignalKind.term, 143), (unix.SignalKind.kill, 137))
-    process.signal(signal)
-    expect process.wait_for_exit(100ms) == exit_code and Exec.calls.size == 1
-
-    began = Clock.monotonic()
-    _ = drain()
-    expect Clock.monotonic() - began < 30s and tile() == "ABBB"
-  })
-}
-
-type UnderTenMinutes = Int where 1 <= it < 600
-
-data Strip { x: Column, width: Few, day: Day }
-
-test "no outage of under ten minutes fails a scene, or leaves a cell stale" (
-  outage_seconds: UnderTenMinutes,
-  helpers: Few,
-  strips: [Strip; 3],
-) {
-  set_time_limit(120s)
-  with_machine(() => {
-    for i, strip in strips {
-      send("{i}", Scene { ..scene(strip.day, ".".repeat(strip.width)), x: strip.x, outage_seconds })
-    }
-
-    _ = drain("--helpers {helpers}")
-    row = [0, 1, 2, 3].map(column => copy tile("{column}_0")[..2]).join("")
-    for i, strip in strips {
-      expect trays_of("{i}") == "done"
-      for x in strip.x..strip.x + strip.width {
-        expect row[x].to_digit(10) is some(shown) and strips[shown].day >= strip.day
-      }
-    }
-  })
-}
+pub type Column = Int where 0 <= it <= 3
+pub type Day = Int where 1 <= it <= 4
+pub type Few = Int where 1 <= it <= 4
+pub type Revision = Int where 0 <= it <= 2
 
 // A clear rectangle. Each is put on tiles of its own.
 data Patch {
@@ -410,90 +255,6 @@ test "scenes are taken up newest first, as many at a time as --max-cells has roo
   })
 }
 
-test "a better scene that arrives cancels a running piece, which cloud then revives" {
-  with_machine(() => {
-    send("a", scene(1, ".. ..", seconds: 60))
-    log = drain_while(5s, "--helpers 1", () => send("b", scene(2, ".. ..", truth: ".. #.")))
-    expect log.lines() == [
-      `"a" on tile 0_0: started`,
-      `"a" on tile 0_0: overtaken`,
-      `"b" on tile 0_0: started`,
-      `"b" on tile 0_0: replaced 4 cells`,
-      `"a" on tile 0_0: started`,
-      `"b": done`,
-      `"a" on tile 0_0: replaced 1 cell`,
-      `"a": done`,
-    ]
-    expect tile() == "BBAB"
-  })
-}
-
-test "a canceled helper that ignores SIGTERM keeps its place until it's killed, 3 seconds later" {
-  with_machine(() => {
-    ignore_sigterm("a")
-    send("a", scene(1, ".. .."))
-    _ = drain_while(5s, "--helpers 1", () => {
-      send("b", scene(2, ".. .."))
-      for _ in 0..100 {
-        if not Exec.signals.has(:term) { wait(10ms) }
-      }
-
-      expect Exec.signals.has(:term)
-      wait(2.8s)
-      expect Exec.calls.size == 1
-      wait(0.4s)
-      expect Exec.calls.size == 2
-    })
-
-    expect tile() == "BBBB" and trays_of("a") == "done"
-  })
-}
-
-test "a fallback is kept however often it's canceled, even if its helper prints as it stops" {
-  with_machine(() => {
-    steps: List<exec.ScriptStep> = [:read_to_end, :sleep(7s), :stdout("cleaning up\n"), :sleep(1h)]
-    script = exec.Script { ignores_signals: true, steps }
-    for _ in 0..3 {
-      Exec.register_once("correct", script, ["./m/working/a.json"])
-    }
-
-    send("a", scene(1, ".. .."))
-    process = start_command("{command} --once")
-    for rival in 0..3 {
-      expect becomes_true(1m, () => Exec.calls.size == rival * 2 + 1)
-      wait(5s)
-      send("b{rival}", scene(2 + rival, ".. ..", truth: "## ##"))
-      wait(1s)
-    }
-
-    expect process.wait_for_exit(1m) == 0 and tile() == "AAAA" and trays_of("a") == "done"
-  })
-}
-
-test "a helper that ignores its time limit is killed, and gives way to its fallback" {
-  with_machine(() => {
-    ignore_sigterm("b")
-    send("a", scene(1, ".. .."))
-    send("b", scene(2, ".. .."))
-    began = Clock.monotonic()
-    expect drain("--timeout 30s --retry-after 1s", exit_code: 3).count("it took too long") == 3
-    expect Clock.monotonic() - began < 2m and tile() == "AAAA"
-  })
-}
-
-test "a helper's time limit holds while a batch of scenes is taken in" {
-  with_machine(() => {
-    send("a", scene(1, ".. ..", seconds: 1000))
-    process = start_command("{command} --timeout 5s")
-    wait(1s)
-    set_disk_fault(:slow(100ms))
-    for i in 0..50 { send("empty{i}", scene(1, "-- --")) }
-    wait(5s)
-    expect Exec.signals.has(:term) and trays_of("empty9") == "inbox"
-    kill(process)
-  })
-}
-
 test "the work goes on while a batch is taken in, and then the batch's newest goes first" {
   // A fake's usual delay would outlast the poll of the helpers, which doesn't wait.
   sim.set_max_delay(0ms)
@@ -507,33 +268,6 @@ test "the work goes on while a batch is taken in, and then the batch's newest go
     })
 
     expect log.lines().filter(line => line.ends_with(": done"))[1] == `"last": done`
-  })
-}
-
-// For some seconds each, the worker takes in scenes, rejects some, files others as done, and
-// publishes tiles. The time limit runs out at each second of that in turn.
-test "whatever the worker is busy with, a helper is stopped and killed within a second of its time" {
-  set_time_limit(120s)
-  with_machine(() => {
-    limit = each(3..=30)
-    ignore_sigterm("a")
-    send("a", scene(1, ".. .."))
-    process = start_command("{command} --helpers 30 --timeout {limit}s")
-    expect becomes_true(1s, () => Exec.calls.size == 1)
-    set_disk_fault(:slow(100ms))
-    for i in 0..12 { send("empty{i}", scene(1, "-- --")) }
-    for i in 0..8 {
-      send("future{i}", Scene { ..scene(1, "."), captured: "2207-01-01T00:00:00Z" })
-    }
-
-    send("wide", Scene { ..scene(1, ".".repeat(50), seconds: 0), x: 2 })
-
-    wait(1s * limit + 1s)
-    expect Exec.signals.has(:term)
-    expect becomes_true(4s, () => Exec.signals.has(:kill))
-    expect becomes_true(1m, () => trays_of("wide") == "done")
-    expect tile("25_0") == "WIDEWIDE--"
-    kill(process)
   })
 }
 
