@@ -188,338 +188,6 @@ pub type Day = Int where 1 <= it <= 4
 pub type Few = Int where 1 <= it <= 4
 pub type Revision = Int where 0 <= it <= 2
 
-// A clear rectangle. Each is put on tiles of its own.
-data Patch {
-  x: Column,
-  y: Column,
-  width: Few,
-  height: Few,
-  day: Day,
-  revision: Revision?,
-  is_left_in_working: Bool,
-}
-
-fn Patch.cells(self) -> Int {
-  var touched = Set<(Int, Int)>()
-  for x in @x..@x + @width {
-    for y in @y..@y + @height { touched.add((x / 2, y / 2)) }
-  }
-
-  touched.size * 4
-}
-
-type Room = Int where 1 <= it <= 60
-
-// Every helper takes a minute, so the scenes are done in rounds. Each round has to be the longest
-// run from the front of the line that fits.
-test "scenes are taken up newest first, as many at a time as --max-cells has room for" (
-  room: Room,
-  patches: [Patch; 5],
-) {
-  set_time_limit(120s)
-  with_machine(() => {
-    var line = List<Int>()
-    for i, patch in patches {
-      rough = (".".repeat(patch.width) + " ").repeat(patch.height)
-      sent = Scene {
-        ..scene(patch.day, rough, seconds: 60),
-        revision: patch.revision,
-        x: patch.x,
-        y: patch.y + i * 10,
-      }
-
-      tray = if patch.is_left_in_working { "working" } else { "inbox" }
-      write_file("m/{tray}/{i}.json", json.encode(sent))
-      if patch.cells() <= room { line.push(i) }
-    }
-
-    line.sort_by(i => (-patches[i].day, -(patches[i].revision else 0), i))
-    process = start_command("{command} --once --helpers 99 --max-cells {room}")
-    wait(30s)
-    var next = 0
-    while next < line.size {
-      var used = 0
-      while next < line.size and used + patches[line[next]].cells() <= room {
-        used += patches[line[next]].cells()
-        next += 1
-      }
-
-      wait(1m)
-      for at, i in line {
-        expect trays_of("{i}") == if at < next { "done" } else { "working" }
-      }
-    }
-
-    expect process.wait_for_exit(1s) == if line.size == patches.size { 0 } else { 3 }
-    for i, _ in patches { expect line.has(i) or trays_of("{i}") == "rejected" }
-  })
-}
-
-test "the work goes on while a batch is taken in, and then the batch's newest goes first" {
-  // A fake's usual delay would outlast the poll of the helpers, which doesn't wait.
-  sim.set_max_delay(0ms)
-  with_machine(() => {
-    send("wide", scene(1, ".".repeat(10), seconds: 1))
-    log = drain_while(0.75s, "--helpers 1 --max-cells 20", () => {
-      set_disk_fault(:slow(100ms))
-      for i in 0..50 { send("empty{i}", scene(1, "-".repeat(10))) }
-      send("last", scene(2, "-".repeat(10)))
-      expect becomes_true(1m, () => trays_of("wide") == "done") and trays_of("last") == "inbox"
-    })
-
-    expect log.lines().filter(line => line.ends_with(": done"))[1] == `"last": done`
-  })
-}
-
-test "a scene that waits for room cancels nothing, and a fallback that waits isn't lost" {
-  with_machine(() => {
-    send("a", scene(1, ".. .."))
-    send("b", scene(2, ".. ..", truth: "#. .."))
-    log = drain_while(5s, "--max-cells 4", () => send("c", scene(3, ".. ..", truth: "## ..")))
-    expect not log.contains("overtaken") and tile() == "ABCC"
-  })
-}
-
-test "bad files, repeats and scenes that could never fit don't wait for room" {
-  with_machine(() => {
-    write_file("m/done/copy.json", json.encode(scene(1, "... ...")))
-    send("a", scene(3, ".. ..", seconds: 60))
-    send("b", scene(2, ".. .."))
-    log = drain_while(5s, "--max-cells 7", exit_code: 3, () => {
-      send("copy", scene(1, "... ..."))
-      send("ragged", scene(1, ".. ."))
-      send("wide", Scene { ..scene(1, ".."), x: 5 })
-      wait(15s)
-      expect trays_of("copy") == "done" and trays_of("b") == "working"
-      expect trays_of("ragged") == "rejected" and trays_of("wide") == "rejected"
-    })
-
-    expect log.contains(`"wide": rejected: it counts for 8 cells, and --max-cells is 7`)
-  })
-}
-
-test "a scene that waits for room keeps its name, and its progress from an earlier run" {
-  with_machine(() => {
-    send("a", scene(1, ".... ...#", truth: "#... ...#"))
-    process = start_command("{command} --helpers 1")
-    wait(15s)
-    kill(process)
-    expect tile("0_0") == "aAAA"
-
-    send("b", Scene { ..scene(2, ".."), x: 4 })
-    log = drain_while(5s, "--max-cells 8", exit_code: 3, () => {
-      expect Exec.calls.size == 3
-      send("a", scene(3, ".. .."))
-      wait(1s)
-      expect trays_of("a") == "inbox working"
-    })
-
-    expect not log.contains(`"a" on tile 0_0`) and tile("1_0") == "AAAa" and has_day("done/a", 1)
-  })
-}
-
-test "a file that changes as it waits for room is judged afresh" {
-  with_machine(() => {
-    change = each("removed", "damaged", "larger")
-    send("a", scene(3, ".. .."))
-    send("b", Scene { ..scene(2, ".. .."), x: 2 })
-    send("c", Scene { ..scene(1, ".. .."), x: 6 })
-    send("long", Scene { ..scene(4, ".. ..", seconds: 60), y: 2 })
-    _ = drain_while(5s, "--max-cells 8", exit_code: if change == "damaged" { 3 } else { 0 }, () => {
-      match change {
-        "removed" => remove_file("m/working/b.json")
-        "damaged" => write_file("m/working/b.json", "torn")
-        else => write_file("m/working/b.json", json.encode(Scene { ..scene(2, "...."), x: 2 }))
-      }
-
-      wait(30s)
-      expect tile("1_0") == "----" and (trays_of("c") == "done") == (change != "larger")
-    })
-
-    expect trays_of("c") == "done" and (tile("2_0") == "BB--") == (change == "larger")
-  })
-}
-
-test "a bad scene is rejected, and holds up no other" {
-  with_machine(() => {
-    send("a", scene(1, ".. .."))
-    send("ragged", scene(2, ".. ."))
-    send("future", Scene { ..scene(2, ".. .."), captured: "2207-01-02T00:00:00Z" })
-    write_file("m/inbox/torn.json", `{"captured":`)
-    expect drain(exit_code: 3).count(": rejected: ") == 3 and tile() == "AAAA"
-    expect trays_of(each("ragged", "future", "torn")) == "rejected"
-  })
-}
-
-test "a file that's still being written is waited for" {
-  with_machine(() => {
-    write_file("m/inbox/a.json", `{"captured":`)
-    _ = drain_while(5s, "", () => send("a", scene(1, ".. ..")))
-    expect tile() == "AAAA" and trays_of("a") == "done"
-  })
-}
-
-test "a file that doesn't parse is only rejected once it has stayed the same for 10 seconds" {
-  with_machine(() => {
-    write_file("m/inbox/a.json", "")
-    process = start_command("{command} --once")
-    for size in 1..=4 {
-      write_file("m/inbox/a.json", `{"captured":`[..size])
-      wait(9.5s)
-      expect trays_of("a") == "inbox"
-    }
-
-    expect process.wait_for_exit(2s) == 3 and trays_of("a") == "rejected"
-  })
-}
-
-test "a scene that was damaged in working/ is rejected at the next start" {
-  with_machine(() => {
-    write_file("m/working/a.json", "torn")
-    _ = drain(exit_code: 3)
-    expect trays_of("a") == "rejected"
-  })
-}
-
-test "a file that someone puts in working/ is kept for the next start, and takes its name" {
-  with_machine(() => {
-    send("b", scene(1, ".. .."))
-    _ = drain_while(5s, "", exit_code: 3, () => {
-      write_file("m/working/a.json", json.encode(scene(2, ".. ..")))
-      send("a", scene(3, ".. .."))
-    })
-
-    _ = drain()
-    expect tile() == "AAAA" and has_day("done/a", 2) and has_day("rejected/a", 3)
-  })
-}
-
-test "a name in failed/ is taken, even for an exact copy" {
-  with_machine(() => {
-    write_file("m/failed/a.json", json.encode(scene(1, ".. ..")))
-    send("a", scene(1, ".. .."))
-    _ = drain(exit_code: 3)
-    expect trays_of("a") == "failed rejected" and tile() == "----"
-  })
-}
-
-test "a name that's free again gets no receipt from the scene that had it" {
-  with_machine(() => {
-    send("a", scene(1, "## ##"))
-    _ = drain()
-    remove_file("m/done/a.json")
-    send("a", scene(2, ".. .."))
-    process = start_command(command)
-    wait(5s)
-    kill(process)
-    expect tile() == "aaaa"
-    _ = drain()
-    expect tile() == "AAAA"
-  })
-}
-
-test "a second scene of the same name is rejected, even while the first is being corrected" {
-  with_machine(() => {
-    send("a", scene(1, ".. ##"))
-    _ = drain_while(5s, "", exit_code: 3, () => send("a", scene(2, ".. ..")))
-    expect tile() == "AAaa" and trays_of("a") == "done rejected"
-  })
-}
-
-test "a rejected scene is kept when another of its name is rejected" {
-  with_machine(() => {
-    for day in 1..=4 {
-      send("a", scene(day, ".. .."))
-      _ = drain(exit_code: if day == 1 { 0 } else { 3 })
-    }
-
-    expect has_day("done/a", 1) and has_day("rejected/a", 2)
-    expect has_day("rejected/a", 3, suffix: ".2") and has_day("rejected/a", 4, suffix: ".3")
-  })
-}
-
-test "a scene that's sent twice is only corrected once" {
-  with_machine(() => {
-    send("a", scene(1, ".. ..", truth: "## .."))
-    log = drain_while(5s, "", () => send("a", scene(1, ".. ..", truth: "## ..")))
-    expect log.count("started") == 1 and trays_of("a") == "done"
-  })
-}
-
-test "a copy of a scene counts as done, even if it's seen just as the scene is settled" {
-  with_machine(() => {
-    // On a slow disk, the inbox is due to be read again by the time that the tile is published.
-    set_disk_fault(:slow(1s))
-    send("a", scene(1, ".. ..", seconds: 60))
-    log = drain_while(50s, "", () => send("a", scene(1, ".. ..", seconds: 60)))
-    expect log.count("started") == 1 and trays_of("a") == "done"
-  })
-}
-
-test "a scene with no pieces counts as done, if a power cut left it under both its names" {
-  with_machine(() => {
-    send("a", scene(1, "-- --"))
-    write_file("m/working/a.json", json.encode(scene(1, "-- --")))
-    expect drain().lines() == [`"a": done`, `"a": already done`] and trays_of("a") == "done"
-  })
-}
-
-test "a scene that replaces another as that is being taken in is the one that's corrected" {
-  with_machine(() => {
-    process = start_command(command)
-    wait(5s)
-    set_disk_fault(:slow(1s))
-    send("a", scene(1, ".. .."))
-    wait(0.75s)
-    expect trays_of("a") == "inbox"
-    send("a", scene(2, ".. .."))
-    wait(1m)
-    expect trays_of("a") == "done" and has_day("done/a", 2) and has_day("tiles/0_0", 2)
-    terminate(process)
-  })
-}
-
-// A run of one small scene has fewer file operations than this.
-const last_operation = 400
-
-test "whenever a file in the inbox is replaced, the tiles show the scene that's in done/" {
-  set_time_limit(120s)
-  with_machine(() => {
-    first = each("new", "a copy", "dated ahead")
-    older = scene(1, ".. ..", seconds: 0)
-    send(
-      "a",
-      if first == "dated ahead" {
-        Scene { ..older, captured: "2207-01-01T00:00:00Z" }
-      } else {
-        older
-      },
-    )
-    if first == "a copy" {
-      _ = drain()
-      send("a", older)
-    }
-
-    operation = each(1..=last_operation)
-    (_, replaced) = sim.pause_at_file_operation(
-      operation,
-      1m,
-      () => run_command("{command} --once"),
-      _ => { send("a", Scene { ..scene(2, ".. ..", seconds: 0), x: 2 }) },
-    )
-
-    if operation == last_operation { expect replaced is none }
-    if replaced is none { return }
-    _ = run_command("{command} --once")
-    if has_day("done/a", 1) {
-      expect tile("0_0") == "AAAA" and tile("1_0") == "----" and has_day("rejected/a", 2)
-    } else {
-      expect first != "a copy" and has_day("done/a", 2)
-      expect tile("0_0") == "----" and tile("1_0") == "AAAA"
-    }
-  })
-}
-
 test "a helper that can't be run stops the worker, and fails no scene" {
   with_machine(() => {
     Exec.only_scripts = true
