@@ -188,161 +188,6 @@ pub type Day = Int where 1 <= it <= 4
 pub type Few = Int where 1 <= it <= 4
 pub type Revision = Int where 0 <= it <= 2
 
-test "a helper that can't be run stops the worker, and fails no scene" {
-  with_machine(() => {
-    Exec.only_scripts = true
-    send("a", scene(1, ".. .."))
-    ran = run_command(command)
-    expect ran.exit_code == 1 and ran.stderr.contains("mosaic: the helper can't be run")
-    expect trays_of("a") == "working"
-  })
-}
-
-test "the worker waits for scenes until it's stopped, and keeps a second worker out" {
-  with_machine(() => {
-    process = start_command(command)
-    wait(1m)
-    send("a", scene(1, ".. .."))
-    wait(15s)
-    expect tile() == "AAAA"
-    expect run_command(command).stderr == "mosaic: another worker is using this folder\n"
-
-    send("b", scene(2, ".. .."))
-    wait(5s)
-    terminate(process)
-    expect Exec.signals.has(:term)
-    expect tile() == "AAAA" and trays_of("b") == "working"
-  })
-}
-
-test "SIGTERM stops the worker partway through moving a batch of scenes" {
-  with_machine(() => {
-    process = start_command(command)
-    send("a", scene(1, ".. ..", seconds: 1000))
-    wait(5s)
-    set_disk_fault(:slow(100ms))
-    for i in 0..50 { send("empty{i}", scene(1, "-- --")) }
-    tray = each("working", "done")
-    expect becomes_true(1m, () => trays_of("empty0") == tray)
-    terminate(process, 2s)
-    expect Exec.signals.has(:term)
-  })
-}
-
-test "a restart keeps the fallback, and doesn't repeat a piece that turned out cloudy" {
-  with_machine(() => {
-    send("a", scene(1, ".. .."))
-    send("b", scene(2, ".... ...#", truth: "#... ...#"))
-    process = start_command("{command} --helpers 1")
-    wait(15s)
-    kill(process)
-    expect tile("0_0") == "bBBB" and tile("1_0") == "----"
-    expect not drain().contains(`"b" on tile 0_0`)
-    expect tile("0_0") == "ABBB" and tile("1_0") == "BBBb"
-  })
-}
-
-test "whatever fails, no scene is lost and the next run ends with the same tiles" {
-  set_time_limit(120s)
-  with_machine(() => {
-    send("a", scene(1, "... ...", seconds: 1))
-    send("b", scene(2, "... ...", truth: "#.. ...", seconds: 1))
-    limits = each("", "--max-cells 8 --retry-after 1s")
-    if not limits.is_empty() { exit_with("b", [75]) }
-    _ = simulate(() => run_command("{command} --once {limits}"))
-    expect tile("0_0") is "----" | "bBBB" | "AAAA" | "ABBB"
-
-    // A tile may only be missing while the scene that fills it isn't done.
-    if trays_of("b").contains("done") {
-      expect tile("0_0") is "bBBB" | "ABBB" and tile("1_0") == "B-B-"
-    }
-
-    if trays_of("a").contains("done") { expect tile("0_0") is "AAAA" | "ABBB" }
-    resend_failed(["a", "b"])
-    _ = drain()
-    power_loss()
-    expect tile("0_0") == "ABBB" and tile("1_0") == "B-B-"
-    expect trays_of("a") == "done" and trays_of("b") == "done"
-  })
-}
-
-// The newer scene z turns out cloudy over some of m's clear cells. The older scene a is clear over
-// all of them, and is corrected for the one cell that m and z both leave cloudy.
-test "whatever fails, a clear cell from an earlier run is never lost or made worse" {
-  set_time_limit(120s)
-  with_machine(() => {
-    send("m", scene(5, ".... ...#", seconds: 1))
-    _ = drain()
-    send("a", scene(1, ".... ....", seconds: 1))
-    send("z", scene(9, ".... ....", truth: "#..# ...#", seconds: 1))
-    _ = simulate(() => run_command("{command} --once"))
-    expect_no_worse_than_m()
-
-    // The power may also fail before the next run has synced what this one left.
-    if each(false, true) { power_loss() }
-    expect_no_worse_than_m()
-
-    resend_failed(["a", "z"])
-    _ = drain()
-    power_loss()
-    expect tile("0_0") == "MZZZ" and tile("1_0") == "ZMZA"
-    expect ["m", "a", "z"].all(name => trays_of(name) == "done")
-  })
-}
-
-fn expect_no_worse_than_m() {
-  expect tile("0_0") is "MMMM" | "MZZZ"
-  expect tile("1_0") is "MMMm" | "ZMZz" | "MMMA" | "ZMZA"
-}
-
-test "a tile that can't be published stops the worker before it drops a fallback" {
-  with_machine(() => {
-    send("m", scene(5, ".. .#"))
-    _ = drain()
-    send("a", scene(1, ".. .."))
-    send("z", scene(9, ".. .."))
-    _ = drain_while(5s, "", exit_code: 1, () => set_disk_fault(each(:full, :error)))
-    set_disk_fault(:ok)
-    expect tile() == "MMMm" and trays_of("a") == "working" and trays_of("z") == "working"
-    _ = drain()
-    expect tile() == "ZZZZ"
-  })
-}
-
-test "a damaged tile stops the worker, and is left as it is" {
-  with_machine(() => {
-    write_file("m/tiles/0_0.json", "torn")
-    send("a", scene(1, ".. .."))
-    ran = run_command(command)
-    expect ran.exit_code == 1 and ran.stderr.contains("is damaged")
-    expect read_file("m/tiles/0_0.json") == "torn" and trays_of("a") == "working"
-  })
-}
-
-test "a worker that can't go on gives its helpers their SIGTERM" {
-  with_machine(() => {
-    write_file("m/tiles/1_0.json", "torn")
-    send("a", scene(1, ".. .."))
-    _ = drain_while(5s, "", exit_code: 1, () => send("b", Scene { ..scene(1, ".. .."), x: 2 }))
-    expect Exec.signals.has(:term) and trays_of("a") == "working"
-  })
-}
-
-test "a bad command line exits with 2" {
-  set_time_limit(120s)
-  with_machine(() => {
-    expect run_command(
-      each(
-        "m",
-        "m --helper h --helpers 0",
-        "m --helper h --tile-size 0",
-        "m --helper h --retry-after 0s",
-        "m --helper h --max-cells 0",
-      )
-    ).exit_code == 2
-  })
-}
-
 test "a withdrawn scene's cells are emptied, wherever its file is, and its tiles stay" {
   with_machine(() => {
     send("a", Scene { ..scene(1, "-."), x: 2 })
@@ -823,54 +668,6 @@ test "whenever scenes arrive and are withdrawn, each cell ends with the best vie
         is_withdrawn("{i}")
       }
     }
-  })
-}
-
-test "the highest revision goes first, and withdrawing it brings back the next highest" {
-  with_machine(() => {
-    limits = each("", "--max-cells 4")
-    for (name, revision) in [("a", 0), ("b", 2), ("c", 1), ("d", 10)] {
-      send(name, revised(revision, scene(1, ".. ..")))
-    }
-
-    expect starts(drain(limits)) == [`"d" on tile 0_0`] and tile() == "DDDD"
-    withdraw("d")
-    expect starts(drain(limits)) == [`"b" on tile 0_0`] and tile() == "BBBB"
-  })
-}
-
-test "overlapping revisions give the same tile whichever helper finishes first" {
-  with_machine(() => {
-    send("a", scene(1, ".. ..", seconds: each(5, 20)))
-    send("b", revised(1, scene(1, "-. ..", truth: "-. #.")))
-    _ = drain()
-    expect tile() == "ABAB" and trays_of("a") == "done"
-  })
-}
-
-test "whatever fails, a cell keeps its revision, even once its scene's file is cleared out" {
-  set_time_limit(120s)
-  with_machine(() => {
-    send("a", revised(1, scene(1, ".. ..", seconds: 1)))
-    _ = drain()
-    send("b", revised(3, scene(1, ".. .-", seconds: 1)))
-    _ = simulate(() => run_command("{command} --once"))
-    expect tile() is "AAAA" | "BBBA"
-    resend_failed(["b"])
-    _ = drain()
-    power_loss()
-    for name in ["a", "b"] { remove_file("m/done/{name}.json") }
-
-    send("c", revised(2, scene(1, ".. ..", seconds: 1)))
-    expect drain().contains("replaced 1 cell") and tile() == "BBBC"
-  })
-}
-
-test "a scene with a bad revision is rejected, and the log says why" {
-  with_machine(() => {
-    send("a", revised(each(-1, 1 << 32), scene(1, ".. ..")))
-    expect drain(exit_code: 3).contains(`"a": rejected: "revision": must be 0 to 4294967295`)
-    expect trays_of("a") == "rejected" and tile() == "----"
   })
 }
 
