@@ -1,13 +1,9 @@
 // Runs the real main on a simulated machine, with a fake helper as its child processes. The tests
 // that do so are in end_to_end/, with a file for each subject. This has what they share.
 import exec
-import file_details
 import json { Json }
-import sim
 import tasks
-import server/scenarios {
-  HostProcess, read_file, remove_file, run_command, start_command, wait, write_file,
-}
+import server/scenarios { HostProcess, read_file, remove_file, run_command, wait, write_file }
 import ./layout { Tray }
 import ./samples { picture }
 import ./tile_files
@@ -184,175 +180,3 @@ pub type Column = Int where 0 <= it <= 3
 pub type Day = Int where 1 <= it <= 4
 pub type Few = Int where 1 <= it <= 4
 pub type Revision = Int where 0 <= it <= 2
-
-// Everything below a folder, with each file's contents.
-fn contents_below(top: Path) -> List<(Text, List<u8>?)> {
-  io.walk(top, _ => true).map(entry => {
-    (copy entry.name, if entry.stat.kind is :file { some(io.read(entry.path)) } else { none })
-  })
-}
-
-fn copy_folder(from: Path, to: Path) {
-  io.make_folders(to)
-  opened = io.Folder.open_to_edit(to)
-  for (name, contents) in contents_below(from) {
-    match contents {
-      some(bytes) => opened.save(name, bytes, durable: false)
-      none => opened.make_folders(name, durable: false)
-    }
-  }
-}
-
-type Replacement = by_a_copy | by_a_switched_link | by_nothing
-
-// The run in the next test has fewer file operations than this.
-const last_busy_operation = 850
-
-type BusyOperation = Int where 1 <= it <= last_busy_operation
-
-// The run has an arrival, a repeat, a rejection and a withdrawal with two runners-up.
-fn replace_folder_at(operation: BusyOperation, replacement: Replacement) {
-  prepare_withdrawal()
-  send("n", Scene { ..scene(3, ".", seconds: 1), x: 4 })
-  send("k", Scene { ..scene(9, ".", seconds: 1), x: 3 })
-  send("future", Scene { ..scene(1, "."), captured: "2207-01-01T00:00:00Z" })
-  if replacement is :by_a_switched_link {
-    io.rename("m", "old")
-    file_details.make_symlink("old", "m")
-  }
-
-  // The worker has started on the folder once it has made this again.
-  io.remove("m/failed")
-  (ran, replaced) = sim.pause_at_file_operation(
-    operation,
-    1m,
-    () => run_command("{command} --once"),
-    _ => {
-      if not io.exists("m/failed") { return none }
-      copy_folder("m", "new")
-      if replacement is :by_a_switched_link { io.remove("m") } else { io.rename("m", "old") }
-      match replacement {
-        :by_a_copy => io.rename("new", "m")
-        :by_a_switched_link => file_details.make_symlink("new", "m")
-        :by_nothing => return some(List<(Text, List<u8>?)>())
-      }
-
-      some(contents_below("m"))
-    },
-  )
-
-  if operation == last_busy_operation { expect replaced is none }
-  some(some(as_replaced)) = replaced else return
-  if replacement is :by_nothing {
-    expect not io.exists("m")
-    io.rename("old", "m")
-  } else {
-    expect contents_below("m") == as_replaced
-  }
-
-  // `read_file` follows no link.
-  if replacement is :by_a_switched_link {
-    io.remove("m")
-    io.rename("new", "m")
-  }
-
-  // It can only miss the replacement if it had nothing left to do.
-  if ran.exit_code == 3 {
-    expect is_withdrawn("b") and io.list_names("m/working").is_empty()
-  } else {
-    expect ran.exit_code == 1 and ran.stderr.ends_with("mosaic: the folder was replaced\n")
-  }
-
-  _ = run_command("{command} --once")
-  expect tile("0_0") == "WWWW" and tile("1_0") == "DKDD" and tile("2_0") == "N---"
-}
-
-test "whenever the folder is replaced by a copy, the worker changes nothing in that" {
-  set_time_limit(240s)
-  with_machine(() => replace_folder_at(each(1..=last_busy_operation), :by_a_copy))
-}
-
-test "whenever a link is switched or the folder is moved away, the worker changes nothing there" (
-  operation: BusyOperation,
-) {
-  set_time_limit(120s)
-  with_machine(() => replace_folder_at(operation, each(:by_a_switched_link, :by_nothing)))
-}
-
-test "a worker whose folder is replaced stops its helpers, while a second one carries on" {
-  with_machine(() => {
-    ignore_sigterm("a")
-    send("a", scene(1, ".. .."))
-    first = start_command(command)
-    wait(5s)
-    copy_folder("m", "new")
-    io.rename("m", "old")
-    io.rename("new", "m")
-    send("b", scene(2, ".. ..", seconds: 1))
-    second = start_command("{command} --once")
-    expect first.wait_for_exit(4s) == 1 and Exec.signals.has(:kill)
-    expect second.wait_for_exit(10s) == 0 and tile() == "BBBB" and trays_of("a") == "done"
-  })
-}
-
-type Oddity = unreadable | folder | pipe | link_in | link_out | broken_link | looping_link
-
-// Puts something that isn't a readable regular file at a.json. Any scene behind it is a good one.
-fn put_oddity(oddity: Oddity, tray: Tray) {
-  contents = json.encode(scene(1, ".. .."))
-  io.make_folders("m/{tray.name}")
-  path: Path = "m/{tray.name}/a.json"
-  match oddity {
-    :unreadable => {
-      io.save(path, contents)
-      file_details.chmod(path, 0)
-    }
-    :folder => write_file("m/{tray.name}/a.json/scene.json", contents)
-    :pipe => file_details.make_pipe(path, 0o600)
-    :link_in => {
-      write_file("m/{tray.name}/.hidden", contents)
-      file_details.make_symlink(".hidden", path)
-    }
-    :link_out => {
-      write_file("archive/scene.json", contents)
-      file_details.make_symlink("../../archive/scene.json", path)
-    }
-    :broken_link => file_details.make_symlink("nowhere", path)
-    :looping_link => file_details.make_symlink("a.json", path)
-  }
-}
-
-test "whatever has a name in done/ or failed/ holds it, and holds up no other scene" {
-  with_machine(() => {
-    put_oddity(each(Oddity.all), each(:done, :failed))
-    if each(false, true) { put_oddity(each(Oddity.all), :rejected) }
-    write_file("m/{each("inbox", "working")}/a.json", json.encode(scene(1, ".. ..")))
-    send("b", Scene { ..scene(1, ".. .."), x: 2 })
-    expect drain(exit_code: 3).contains(`"a": rejected: an earlier scene has this name`)
-    expect tile() == "----" and tile("1_0") == "BBBB" and drain() == ""
-  })
-}
-
-test "a withdrawal logs whatever it can't read in done/, and calls back the rest" {
-  with_machine(() => {
-    send("w", scene(3, ".. .."))
-    send("z", scene(2, "."))
-    _ = drain()
-    put_oddity(each(Oddity.all), :done)
-    withdraw("w")
-    expect drain().count(`"a": stays in done/, and isn't called back: it can't be read`) == 1
-    expect tile() == "Z---" and io.list_names("m/done").has("a.json")
-  })
-}
-
-test "whatever has a scene's name in done/ moves when that scene is withdrawn" {
-  with_machine(() => {
-    send("a", scene(1, ".. .."))
-    _ = drain()
-    remove_file("m/done/a.json")
-    put_oddity(each(Oddity.all), :done)
-    withdraw("a")
-    expect drain().lines() == [`"a": withdrawn from 4 cells in 1 tile`]
-    expect io.list_names("m/withdrawn") == ["a.json", "a.txt"]
-  })
-}
