@@ -5,15 +5,12 @@
 // a crash, each of those is simply done again.
 part of worker
 
-// What this run has done for one request.
-data Tally { cells: Size = 0, tiles: Size = 0, has_moved_file: Bool = false }
-
 fn Worker.take_requests(edit self, names: [Text]) {
   var fresh = List<Text>()
   for name in names {
     if @withdrawals.has(name) { continue }
     @stop_scene(name)
-    @withdrawals[name] = Tally {}
+    @withdrawals.open(name)
     fresh.push(name)
     @helpers.tend()
   }
@@ -23,14 +20,14 @@ fn Worker.take_requests(edit self, names: [Text]) {
     @home.begin_withdrawal(name)
     for tray in [Tray.working, :done, :failed] {
       if @home.has(tray, name) and @home.move_and_drop_receipts(name, tray, :withdrawn) {
-        @withdrawals[name].has_moved_file = true
+        @withdrawals.count_moved_file(name)
       }
     }
 
     @keep_working()
   }
 
-  @sweep.join(fresh)
+  @withdrawals.queue_for_sweep(fresh)
 }
 
 fn Worker.stop_scene(edit self, name: Str) {
@@ -54,15 +51,19 @@ fn Worker.withdraw_until(edit self, deadline: MonotonicTime) {
 
   while not @withdrawals.is_empty() and Clock.monotonic() < deadline and not tasks.is_canceled() {
     @keep_working()
-    if @sweep.is_idle() { @search_next() } else { @sweep_next() }
-  }
-}
-
-fn Worker.sweep_next(edit self) {
-  if not @sweep.has_begun() { @sweep.begin(_ => @home.tile_places()) }
-  match @sweep.next() {
-    some(place) => @empty_tile(place)
-    none => @search.join(@sweep.end())
+    match @withdrawals.next_step() {
+      :begin_sweep => @withdrawals.begin_sweep(@home)
+      :sweep_tile(place) => @empty_tile(place)
+      :end_sweep => @withdrawals.end_sweep()
+      :begin_search => @withdrawals.begin_search(@home, @backlog)
+      :search_scene(name) => @bring_back_if_runner_up(name)
+      :end_search => {
+        // A runner-up may have been asked for along with the scene, but just too late for that
+        // listing. It has to be stopped before it joins the line.
+        @take_requests(@home.requests())
+        @end_search()
+      }
+    }
   }
 }
 
@@ -72,7 +73,7 @@ fn Worker.empty_tile(edit self, place: Place) {
     at == place
       and last Folder.load_tile(_, loaded) returned was
       and loaded == place
-      and tiles.is_withdrawn_from((old @sweep).scenes, was.cells, published.cells)
+      and tiles.is_withdrawn_from((old @withdrawals).sweep.scenes, was.cells, published.cells)
   }
 
   // A cell is only emptied once that's on record, or a crash could lose its runners-up.
@@ -90,16 +91,20 @@ fn Worker.empty_tile(edit self, place: Place) {
     Folder.publish returned _
       or (last Folder.load_tile(_, loaded) returned was
         and loaded == place
-        and tiles.is_withdrawn_from(@sweep.scenes, was.cells, was.cells))
+        and tiles.is_withdrawn_from(@withdrawals.sweep.scenes, was.cells, was.cells))
   }
 
   // Those cells are gone from the schedule's copy too, so a later answer can't publish them again.
   claim if succeeds and Folder.publish called {
-    tiles.is_withdrawn_from(@sweep.scenes, (old @schedule).shown(place), @schedule.shown(place))
+    tiles.is_withdrawn_from(
+      @withdrawals.sweep.scenes,
+      (old @schedule).shown(place),
+      @schedule.shown(place),
+    )
   }
 
   var tile = @home.load_tile(place)
-  named = tile.scenes_among(@sweep.scenes)
+  named = tile.scenes_among(@withdrawals.sweep.scenes)
   if named.is_empty() { return }
   for name in named {
     invariant every i, cell in tile.cells {
@@ -112,36 +117,18 @@ fn Worker.empty_tile(edit self, place: Place) {
 
     emptied = tile.cells_of(name)
     @home.record_loss(name, place, emptied)
-    edit tally = @withdrawals[name]
-    tally.cells += emptied.count(is_emptied => is_emptied)
-    tally.tiles += 1
+    @withdrawals.count_tile(name, emptied.count(is_emptied => is_emptied))
     @helpers.tend()
   }
 
-  tile.withdraw(@sweep.scenes)
+  tile.withdraw(@withdrawals.sweep.scenes)
   @home.publish(place, tile)
-  @schedule.empty_cells(place, @sweep.scenes)
+  @schedule.empty_cells(place, @withdrawals.sweep.scenes)
 }
 
-fn Worker.search_next(edit self) {
-  if not @search.has_begun() {
-    @search.begin(withdrawn => {
-      @losses = Losses.load(@home, withdrawn)
-      if @losses.is_empty() { [] } else { @backlog.counts.keys() + @home.done_scenes() }
-    })
-  }
-
-  if @search.next() is some(name) {
-    // A scene that was in working/ may have settled since the search began.
-    if @backlog.has(name) { @compete_again(name) } else { @call_back(name) }
-    return
-  }
-
-  // A runner-up may have been asked for along with the scene, but just too late for that listing.
-  @take_requests(@home.requests())
-  @backlog.admit_held()
-  @losses = Losses.new()
-  for name in @search.end() { @close_request(name) }
+fn Worker.bring_back_if_runner_up(edit self, name: Str) {
+  // A scene that was in working/ may have settled since the search began.
+  if @backlog.has(name) { @compete_again(name) } else { @call_back(name) }
 }
 
 // Returns a scene and the tiles where it covers an emptied cell, if there are any.
@@ -151,7 +138,7 @@ fn Worker.runner_up(self, name: Str, tray: Tray) -> (Scene, Set<Place>)? {
     return none
   }
 
-  places = @losses.covered_by(@home, scene)
+  places = @withdrawals.losses.covered_by(@home, scene)
   if places.is_empty() { none } else { (scene, places) }
 }
 
@@ -221,8 +208,13 @@ fn log_left_out(name: Str, tray: Tray, reason: Str) {
   Log.line("{name}: stays in {tray.name}/, and isn't called back: {system.unquoted_line(reason)}")
 }
 
+fn Worker.end_search(edit self) {
+  @backlog.admit_held()
+  for name in @withdrawals.end_search() { @close_request(name) }
+}
+
 fn Worker.close_request(edit self, name: Str) {
-  tally = @withdrawals.swap_remove(name) else panic("the request was taken")
+  tally = @withdrawals.close(name)
 
   // An earlier run may have emptied its cells, so this goes by the record and not by the tally.
   is_known = not @home.losses(name).is_empty() or Tray.all.any(tray => @home.has(tray, name))

@@ -9,13 +9,12 @@ import ./folder { Folder }
 import ./helpers { Ending, Helpers }
 import ./intake { Intake }
 import ./layout { Tray }
-import ./losses { Losses }
-import ./passes { Pass }
 import ./pieces { Piece, Place }
 import ./protocol
 import ./scenes { Scene }
 import ./schedule { HelperCount, Job, Schedule, Settled }
 import ./tiles { Tile }
+import ./withdrawals { Withdrawals }
 
 // The inbox is listed and not watched, so that the folder can be on a network disk.
 const inbox_interval = 500ms
@@ -27,10 +26,7 @@ type Worker {
   helpers: Helpers,
   schedule: Schedule,
   retry_after: Duration,
-  withdrawals: Map<Text, Tally> = Map(),  // The requests that aren't closed yet.
-  sweep: Pass<Place> = Pass.new(),
-  search: Pass<Text> = Pass.new(),
-  losses: Losses = Losses.new(),  // Of the scenes that the search is for.
+  withdrawals: Withdrawals = Withdrawals.new(),
   trouble: Trouble = Trouble {},
 }
 
