@@ -20,7 +20,8 @@ pub type Backlog {
   pub readonly max_cells: CellLimit,
   line: Heap<Arrival> = Heap(),
   held: List<Arrival> = [],  // These join the line together, when `admit_held` is called.
-  // What each scene counts for now, which is 0 until it's taken up.
+  // What each scene counts for now, which is 0 until it's taken up. It's public for the sake of
+  // claims, and code should ask `room_of`.
   pub readonly counts: Map<Text, Size> = Map(),
   total: Int = 0,
 }
@@ -35,6 +36,13 @@ pub fn Backlog.new(max_cells: CellLimit) -> Backlog { Backlog { max_cells } }
 
 pub fn Backlog.is_empty(self) -> Bool { @counts.is_empty() }
 pub fn Backlog.has(self, scene: Str) -> Bool { @counts.has(scene) }
+pub fn Backlog.scenes(self) -> List<Text> { @counts.keys() }
+
+// The room that a scene has been given, or none if it isn't taken up.
+pub fn Backlog.room_of(self, scene: Str) -> Size? {
+  cells = try @counts.get(scene)
+  if cells > 0 { cells } else { none }
+}
 
 // Puts a scene in line.
 pub fn Backlog.add(edit self, take arrival: Arrival) {

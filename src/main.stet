@@ -23,8 +23,8 @@ claim never uses files except [
   Folder.publish,
   Folder.begin_withdrawal,
   Folder.record_loss,
-  Folder.call_back,
-  Folder.reopen,
+  Folder.move_back_to_working,
+  Folder.mark_unfinished,
   Folder.close_withdrawal,
   exec.start,
 ]

@@ -55,7 +55,7 @@ pub fn Withdrawals.end_sweep(edit self) { @search.join(@sweep.end()) }
 pub fn Withdrawals.begin_search(edit self, home: Folder, in_working: Backlog) {
   @search.begin(withdrawn => {
     @losses = Losses.load(home, withdrawn)
-    if @losses.is_empty() { [] } else { in_working.counts.keys() + home.done_scenes() }
+    if @losses.is_empty() { [] } else { in_working.scenes() + home.done_scenes() }
   })
 }
 

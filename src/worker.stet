@@ -1,5 +1,5 @@
 // The event loop. It takes in scenes, keeps the helpers busy, and publishes what they find.
-part withdrawing
+part worker/withdrawing, worker/runners_up
 
 import system
 import tasks
@@ -44,7 +44,7 @@ pub fn run(take home: Folder, take pool: Helpers, limits: Limits, until: Until) 
   claim never uses Folder.publish except [Worker.finish, Worker.empty_tile]
   claim never uses Folder.add_receipt except [Worker.finish]
   claim never uses Schedule.add except [Worker.enter]
-  claim never uses Schedule.revive except [Worker.revive]
+  claim never uses Schedule.revive except [Worker.put_back_in_schedule]
   claim never uses Schedule.withdraw except [Worker.stop_scene]
   claim never uses Tile.withdraw except [Worker.empty_tile]
   claim never uses Worker.enter except [Worker.take_up]
@@ -180,10 +180,10 @@ fn Worker.take_up(edit self, arrival: Arrival) {
 
   name = arrival.name
   if intake.judge(@home, name, @backlog.max_cells) is :accept(scene, found) and found == arrival {
-    recalled_for = @home.recalled_for(name)
+    only_tiles = @home.read_recall(name)
     var cut = List<Piece>()
     for piece in scene.cut(name, @home.tile_size) {
-      if recalled_for is some(places) and not places.has(piece.place) { continue }
+      if only_tiles is some(places) and not places.has(piece.place) { continue }
       if not @home.has_receipt(name, piece.place) { cut.push(piece) }
     }
 

@@ -2,8 +2,8 @@
 // scene's receipts, and is dropped with them.
 part of folder
 
-// If a scene was called back from done/, these are the only tiles that it competes for.
-pub fn Folder.recalled_for(self, scene: Str) -> Set<Place>? {
+// The only tiles that a scene competes for, or none if it wasn't called back, and so has them all.
+pub fn Folder.read_recall(self, scene: Str) -> Set<Place>? {
   receipts = try @anchor.find_subfolder(layout.receipts)
   saved = receipts.read_text(layout.recall_file(scene)) catch io.Error { reason: :missing, .. } {
     return none
@@ -18,7 +18,7 @@ fn Folder.save_recall(self, scene: Str, places: Set<Place>) {
 }
 
 // Moves a scene from done/ to working/, to compete for just these tiles. Returns as `move` does.
-pub fn Folder.call_back(self, scene: Str, places: Set<Place>) -> Bool {
+pub fn Folder.move_back_to_working(self, scene: Str, places: Set<Place>) -> Bool {
   @drop_receipts(scene)
   @anchor.make_subfolder(layout.receipts).make_folders(scene)
   @save_recall(scene, places)
@@ -28,9 +28,10 @@ pub fn Folder.call_back(self, scene: Str, places: Set<Place>) -> Bool {
   was_there
 }
 
-// Lets a scene in working/ compete for these tiles again, the next time that it's taken up.
-pub fn Folder.reopen(self, scene: Str, places: Set<Place>) {
-  if @recalled_for(scene) is some(earlier) { @save_recall(scene, earlier.union(places)) }
+// Lets a scene in working/ compete for these tiles again, the next time that it's taken up. They
+// lose their receipts, and are added to its recall if it has one.
+pub fn Folder.mark_unfinished(self, scene: Str, places: Set<Place>) {
+  if @read_recall(scene) is some(earlier) { @save_recall(scene, earlier.union(places)) }
   receipts = @anchor.find_subfolder(layout.receipts) else return
   for place in places {
     receipts.remove(layout.receipt_file(scene, place), durable: false)
