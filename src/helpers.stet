@@ -14,6 +14,9 @@ pub const grace = 3s
 // How long a helper's processes have to end by themselves, once it has exited.
 const linger = 2s
 
+// The exit code by which a helper says to try later.
+const try_later_code = 75
+
 // A helper may say why it's about to exit with 75, at greater length than a small mask. So one that
 // has printed too much gets this long to exit by itself.
 const last_words = 1s
@@ -28,15 +31,16 @@ pub CannotRun is Shown {
   fn text(self) -> LogLine { "the helper can't be run: {@reason}" }
 }
 
-type Attempt {
-  max_bytes: Int,
-  deadline: MonotonicTime,
-  output: List<u8> = [],
-  timing: Timing = :in_time,
-}
+type Attempt { max_bytes: Int, output: List<u8> = [], deadline: Deadline }
 
-// Once the deadline has passed, this says whether the helper itself had exited by then.
-type Timing = in_time | late | only_leftovers_late
+// A deadline covers a helper and any processes that it leaves, so it can pass after the helper has
+// exited. Either way, all that's left is stopped, and `Children` reports :timed_out once it has
+// gone, with the helper's own exit code in `stop_result`.
+//
+// That fails the try, unless the helper had already said to try later. But the report can't tell
+// that 75 from one in answer to the SIGTERM. So `Children` is given no deadline, and this records
+// what was found just before the signal.
+type Deadline = due(MonotonicTime) | passed_while_running | passed_after_exit
 
 fn Attempt.is_too_long(self) -> Bool { @output.size > @max_bytes }
 
@@ -75,7 +79,7 @@ pub fn Helpers.start(edit self, job: Job, piece: Piece, scene_file: Path) {
   @processes.close(job)
   @attempts[job] = Attempt {
     max_bytes: protocol.max_answer_bytes(piece),
-    deadline: Clock.monotonic() + @time_limit,
+    deadline: :due(Clock.monotonic() + @time_limit),
   }
 }
 
@@ -86,7 +90,7 @@ pub fn Helpers.stop_all(edit self) { @processes.stop_all() }
 
 // Waits until a helper has news, but for no longer than `time`.
 pub fn Helpers.wait(edit self, time: Duration) {
-  @time_out_late()
+  @stop_overdue()
   longest = if @exits.is_empty() { min(time, @next_deadline() - Clock.monotonic()) } else { 0s }
   tasks.limit_waits(longest, () => @processes.wait())
   while @processes.next() is some(event) {
@@ -101,27 +105,27 @@ pub fn Helpers.wait(edit self, time: Duration) {
 fn Helpers.next_deadline(self) -> MonotonicTime {
   var soonest = MonotonicTime.distant_future()
   for _, attempt in @attempts {
-    if attempt.timing is :in_time { soonest = min(soonest, attempt.deadline) }
+    if attempt.deadline is :due(time) { soonest = min(soonest, time) }
   }
 
   soonest
 }
 
-// `Children` only reports an exit once all of a helper's processes have gone, and can't say whether
-// it came before the SIGTERM. So it's only told of a deadline after a look at the helper.
-fn Helpers.time_out_late(edit self) {
+fn Helpers.stop_overdue(edit self) {
   now = Clock.monotonic()
   for job, edit attempt in @attempts {
-    if attempt.timing is not :in_time or now < attempt.deadline { continue }
-    is_running = @processes.child(job) is some(child) and not has_exited(child)
-    attempt.timing = if is_running { :late } else { :only_leftovers_late }
+    if not (attempt.deadline is :due(time) and time <= now) { continue }
+    is_helper_running = @processes.child(job) is some(child) and is_running(child)
+    attempt.deadline = if is_helper_running { :passed_while_running } else { :passed_after_exit }
     @processes.set_time_limit(job, 0s)
   }
 }
 
-fn has_exited(child: exec.ChildId) -> Bool {
+// This asks the system, since `Children` only reports an exit once the leftovers have gone too.
+fn is_running(child: exec.ChildId) -> Bool {
+  // A child that's known to be gone has a process ID of 0, which the system can't be asked about.
   pid = exec.Exec.pid(child)
-  pid <= 0 or Machine.process(pid) is :failed(:missing)
+  pid > 0 and Machine.process(pid) is not :failed(:missing)
 }
 
 // Only a wait serves the helpers' pipes and enforces their time limits. So call this between the
@@ -139,8 +143,8 @@ fn Helpers.collect(edit self, job: Job, bytes: [u8]) {
   edit attempt = @attempts[job]
   if attempt.is_too_long() { return }
   attempt.output.extend(bytes)
-  if attempt.is_too_long() {
-    attempt.deadline = min(attempt.deadline, Clock.monotonic() + last_words)
+  if attempt.is_too_long() and attempt.deadline is :due(time) {
+    attempt.deadline = :due(min(time, Clock.monotonic() + last_words))
   }
 }
 
@@ -149,25 +153,29 @@ fn ending_of(run: exec.RunResult, take attempt: Attempt) -> Ending {
   claim (succeeds and result is :try_later)
     == (run.status is :exited(75)
       or (run.status is :timed_out
-        and (old attempt).timing is :only_leftovers_late
+        and (old attempt).deadline is :passed_after_exit
         and run.stop_result is some(:exited(75))))
 
-  exited_first = run.status is :timed_out and attempt.timing is :only_leftovers_late
-  if run.status is :exited(75) or (exited_first and run.stop_result is some(:exited(75))) {
-    return :try_later
+  // The first arm that fits decides.
+  match (run.status, attempt.is_too_long()) {
+    _ if own_exit_code(run, attempt.deadline) == try_later_code => :try_later
+    (:too_large, _) | (_, true) => :failed("it printed too much")
+    (:exited(0), _) if run.complete => :printed(attempt.output)
+    (:exited(0), _) => :failed("it left a process running")
+    (:exited(code), _) => :failed("it exited with {code}")
+    (:killed(signal), _) => :failed("it was killed by signal {signal}")
+    (:timed_out, _) => :failed("it took too long")
+    (:needs_terminal, _) => :failed("it needed the terminal")
+    (:canceled, _) => :stopped
+    (:not_runnable, _) => fail CannotRun { reason: "it isn't a program" }
+    (:failed(cause), _) => fail CannotRun { reason: "{cause}" }
   }
+}
 
-  if attempt.is_too_long() { return :failed("it printed too much") }
-  match run.status {
-    :exited(0) if run.complete => :printed(attempt.output)
-    :exited(0) => :failed("it left a process running")
-    :exited(code) => :failed("it exited with {code}")
-    :killed(signal) => :failed("it was killed by signal {signal}")
-    :timed_out => :failed("it took too long")
-    :needs_terminal => :failed("it needed the terminal")
-    :too_large => :failed("it printed too much")
-    :canceled => :stopped
-    :not_runnable => fail CannotRun { reason: "it isn't a program" }
-    :failed(cause) => fail CannotRun { reason: "{cause}" }
+// The code that a helper exited with, if it did so by itself and not because it was stopped.
+fn own_exit_code(run: exec.RunResult, deadline: Deadline) -> Int? {
+  match (run.status, deadline, run.stop_result) {
+    (:exited(code), _, _) | (:timed_out, :passed_after_exit, some(:exited(code))) => code
+    else => none
   }
 }
