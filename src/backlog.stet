@@ -1,19 +1,19 @@
 // The scenes in working/, each of which is taken up or waits in line for room. Only those that are
 // taken up have their pieces and tiles in memory.
-import ./cells { Revision }
+import ./cells { Edition }
 
 pub type CellLimit = Int where it >= 1
 
 // What's remembered of a scene while it waits. `cells` is what it will count for.
-pub data Arrival { name: Text, captured: Moment, revision: Revision, cells: Size }
+pub data Arrival { name: Text, edition: Edition, cells: Size }
 
 pub fn Arrival.goes_before(self, other: Arrival) -> Bool {
+  // This spells out the order, so that a slip in Edition's can't change the claim too.
   claim result
-    == ((@captured, @revision, other.name[..]) > (other.captured, other.revision, @name[..]))
+    == ((@edition.captured, @edition.revision, other.name[..])
+      > (other.edition.captured, other.edition.revision, @name[..]))
 
-  if @captured != other.captured { return @captured > other.captured }
-  if @revision != other.revision { return @revision > other.revision }
-  @name < other.name
+  if @edition == other.edition { @name < other.name } else { @edition > other.edition }
 }
 
 pub type Backlog {

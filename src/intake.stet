@@ -1,6 +1,8 @@
-// Decides when to take a file from the inbox, and then what to do with it.
+// Decides when to take a file from the inbox, and then what to do with it. A withdrawal also loads
+// the scenes in working/ and done/ through here, so that a bad file gets the same reason.
 import io
 import ./backlog { Arrival, CellLimit }
+import ./cells { Edition }
 import ./folder { Folder, Unreadable }
 import ./layout { Tray }
 import ./scenes { Invalid, Scene }
@@ -41,8 +43,8 @@ pub fn Intake.is_ready(edit self, home: Folder, name: Str, stat: io.Stat) -> Boo
 pub fn judge(home: Folder, name: Str, max_cells: CellLimit) -> Verdict {
   claim if succeeds and result is :accept(scene, arrival) {
     arrival.name == name
-      and arrival.captured == scene.captured
-      and arrival.revision == scene.revision
+      and arrival.edition.captured == scene.captured
+      and arrival.edition.revision == scene.revision
       and arrival.cells == scene.cell_count(home.tile_size)
       and arrival.cells <= max_cells
   }
@@ -64,12 +66,8 @@ pub fn judge(home: Folder, name: Str, max_cells: CellLimit) -> Verdict {
 }
 
 pub fn arrival_of(name: Str, scene: Scene, size: TileSize) -> Arrival {
-  Arrival {
-    name,
-    captured: scene.captured,
-    revision: scene.revision,
-    cells: scene.cell_count(size),
-  }
+  edition = Edition { captured: scene.captured, revision: scene.revision }
+  Arrival { name, edition, cells: scene.cell_count(size) }
 }
 
 // Fails with Invalid if the file is at fault, and not the disk.

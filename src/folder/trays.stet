@@ -24,7 +24,8 @@ pub fn Folder.has(self, tray: Tray, scene: Str) -> Bool {
   @anchor.has(tray.name, layout.scene_file(scene)) catch io.Error { reason: :invalid, .. } { false }
 }
 
-// A mask of this size would take some 20 GB of memory once it was cut.
+// A file is read whole before --max-cells can be applied to it, so only this limits the memory that
+// reading takes.
 const max_scene_bytes = 1 << 30
 
 // Why a scene can't be read, when its file is at fault and not the disk. `no_file` covers one that
