@@ -1,4 +1,4 @@
-import ./samples { contest_of, correct, minute, piece }
+import ./samples { contest_of, correct, enter, minute, piece }
 
 fn next(contest: Contest, now: Int = 0) -> Text {
   copy best_offer(contest, minute(now))?.scene else "nothing"
@@ -12,8 +12,8 @@ test "one cloudy or very stale cell outweighs two that are nearly fresh" {
   var contest = contest_of([piece("old", 0, ".#--"), piece("fresh", 99, "--..")])
   correct(edit contest, "old", ".#--")
   correct(edit contest, "fresh", "--..")
-  contest.add(piece("a", 100, "--.."))
-  contest.add(piece("b", 100, each(".---", "-.--")))
+  enter(edit contest, piece("a", 100, "--.."))
+  enter(edit contest, piece("b", 100, each(".---", "-.--")))
   expect next(contest) == "b"
 }
 
@@ -31,7 +31,7 @@ test "a delayed piece holds back its fallback, but not a piece that's as good in
   contest.start("b")
   _ = contest.finish("b", :failed(minute(5)))
   expect next(contest, now: 4) == "nothing" and next(contest, now: 5) == "b"
-  contest.add(each(piece("c", 1, "...."), piece("c", 2, "...#")))
+  enter(edit contest, each(piece("c", 1, "...."), piece("c", 2, "...#")))
   expect next(contest, now: 4) == "c"
 }
 
@@ -45,7 +45,7 @@ test "a running piece is overtaken once its rivals cover all its cells between t
   var contest = contest_of([piece("a", 1, "...#"), piece("b", 2, "..--")])
   contest.start("a")
   expect overtaken(contest).is_empty()
-  contest.add(piece("c", 3, "--.#"))
+  enter(edit contest, piece("c", 3, "--.#"))
   expect overtaken(contest) == ["a"]
 }
 
@@ -58,7 +58,7 @@ test "newer cloud doesn't overtake an older clear view" {
 test "a higher revision overtakes a running piece, which comes back if it finds cloud" {
   var contest = contest_of([piece("a", 1, "....")])
   contest.start("a")
-  contest.add(piece("b", 1, "....", revision: 1))
+  enter(edit contest, piece("b", 1, "....", revision: 1))
   expect overtaken(contest) == ["a"]
   contest.cancel("a")
   _ = contest.finish("a", :stopped)
@@ -70,6 +70,6 @@ test "a higher revision overtakes a running piece, which comes back if it finds 
 test "a cell that only gains a revision is worth one second, however many it gains" {
   var contest = contest_of([piece("a", 1, "....")])
   correct(edit contest, "a", "....")
-  contest.add(piece("b", 1, "...#", revision: each(1, 4294967295)))
+  enter(edit contest, piece("b", 1, "...#", revision: each(1, 4294967295)))
   expect best_offer(contest, minute(0))?.worth == 3
 }

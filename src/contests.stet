@@ -117,11 +117,7 @@ pub fn would_improve(piece: Piece, shown: [Cell]) -> Bool {
 
 pub fn Contest.new(take tile: Tile) -> Contest { Contest { tile } }
 
-pub fn Contest.add(
-  edit self,
-  take piece: Piece,
-  retry_at: MonotonicTime = MonotonicTime.distant_past(),
-) {
+pub fn Contest.add(edit self, take piece: Piece, retry_at: MonotonicTime) {
   require not @entrants.has(piece.source.scene), piece.rough.size == @tile.cells.size
 
   claim @entrants.get((old piece).source.scene)

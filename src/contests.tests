@@ -1,4 +1,4 @@
-import ./samples { contest_of, correct, mask, minute, picture, piece }
+import ./samples { contest_of, correct, enter, mask, minute, picture, piece }
 
 test "a fallback is kept while its rival runs, and dropped once the rival proves clear" {
   var contest = contest_of([piece("a", 1, "...."), piece("b", 2, "....")])
@@ -25,10 +25,10 @@ test "newer cloud isn't worth a helper" {
 test "only a higher revision is worth a helper, and not for cloud over cloud" {
   var contest = contest_of([piece("a", 1, "..##", revision: 2)])
   correct(edit contest, "a", "..##")
-  contest.add(piece("lower", 1, "..##", revision: 1))
-  contest.add(piece("equal", 1, "..##", revision: 2))
-  contest.add(piece("cloud", 1, "####", revision: 3))
-  contest.add(piece("higher", 1, ".###", revision: 3))
+  enter(edit contest, piece("lower", 1, "..##", revision: 1))
+  enter(edit contest, piece("equal", 1, "..##", revision: 2))
+  enter(edit contest, piece("cloud", 1, "####", revision: 3))
+  enter(edit contest, piece("higher", 1, ".###", revision: 3))
   expect contest.drop_beaten() == ["lower", "equal", "cloud"]
 }
 

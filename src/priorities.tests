@@ -95,7 +95,8 @@ test "the piece that's offered, and those that are overtaken, are the model's" (
     if names.is_empty() or rng.below(4) == 0 {
       marks = all_cells.map(_ => [".", "#", "-"][rng.below(3)]).join("")
       revision = if has_revisions { u32(rng.below(3)) } else { 0 }
-      contest.add(samples.piece("{step}", days[rng.below(days.size)], marks, revision: revision))
+      piece = samples.piece("{step}", days[rng.below(days.size)], marks, revision: revision)
+      samples.enter(edit contest, piece)
     } else {
       scene = names[rng.below(names.size)]
       match contest.entrants[scene].stage {

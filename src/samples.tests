@@ -31,9 +31,14 @@ pub fn piece(scene: Str, day: Int, marks: Str, column: Int = 0, revision: Revisi
   }
 }
 
+// Adds a piece that has no wait to sit out.
+pub fn enter(edit contest: Contest, entry: Piece) {
+  contest.add(entry, MonotonicTime.distant_past())
+}
+
 pub fn contest_of(entering: [Piece]) -> Contest {
   var contest = Contest.new(Tile.empty(2))
-  for entry in entering { contest.add(entry) }
+  for entry in entering { enter(edit contest, entry) }
   contest
 }
 
