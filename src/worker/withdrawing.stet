@@ -6,6 +6,8 @@
 part of worker
 
 fn Worker.take_requests(edit self, names: [Text]) {
+  claim if succeeds { Worker.finish never failed }
+
   var fresh = List<Text>()
   for name in names {
     if @withdrawals.has(name) { continue }
@@ -127,6 +129,8 @@ fn Worker.empty_tile(edit self, place: Place) {
 }
 
 fn Worker.end_search(edit self) {
+  claim if succeeds { Worker.finish never failed }
+
   @backlog.admit_held()
   for name in @withdrawals.end_search() { @close_request(name) }
 }
