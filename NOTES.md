@@ -22,14 +22,11 @@
 ## Other rules
 
 ### Cells and pieces
-- A tile names each cell's source, and holds no pixels. Helpers keep the corrected imagery, and a
-  renderer follows the tile to it.
 - Cloud fills an empty cell, and is marked cloudy. No helper is started to put cloud over cloud,
   even if it's newer.
 - Between two scenes of the same capture time, revision and sky, the first to be corrected keeps
   the cell.
-- The helper's mask overrules the rough one, either way. A piece whose rough mask promises nothing
-  is never looked at.
+- A piece whose rough mask promises nothing is never looked at.
 - A piece is worth the staleness that it takes off its cells, added up over those cells. Clearing a
   cloudy or empty cell is worth a year, and no cell is worth more. Cloud in an empty cell is worth
   one second. Between pieces of equal worth, the newer capture goes first, and then the higher
