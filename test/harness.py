@@ -20,19 +20,28 @@ def read(path):
         return file.read()
 
 
-def write(path, text):
+@contextlib.contextmanager
+def writing(path):
     """Makes any missing folders. A running worker never sees a part of the file."""
     folder = os.path.dirname(path) or "."
     os.makedirs(folder, exist_ok=True)
     with open(f"{folder}/.new", "w") as file:
-        file.write(text)
+        yield file
     os.rename(f"{folder}/.new", path)
+
+
+def write(path, text):
+    with writing(path) as file:
+        file.write(text)
 
 
 def put(path, day, x=0, y=0, mask=("..", ".."), **more):
     """Puts a scene in the mosaic's folder, as in put("inbox/a", 1)."""
     scene = {"captured": f"2020-06-{day:02}T10:00:00Z", "x": x, "y": y, "mask": mask}
-    write(f"m/{path}.json", json.dumps(scene | more))
+
+    # This is streamed, since the script's own peak of memory would count toward the worker's.
+    with writing(f"m/{path}.json") as file:
+        json.dump(scene | more, file)
 
 
 def clear(width, height):
