@@ -81,6 +81,9 @@ fn Worker.work(edit self, until: Until) {
   for (name, _) in @home.scenes(:working) { @line_up(name) }
   var next_listing = Clock.monotonic()
   while not tasks.is_canceled() {
+    // `run`'s claim on reviews rests on this, which the prover takes minutes to find by itself.
+    invariant Worker.finish never failed
+
     var is_caught_up = false
     if Clock.monotonic() >= next_listing {
       @take_requests(@home.requests())
@@ -122,6 +125,8 @@ fn Worker.finish_ended(edit self) {
 
 // Returns false if it left a scene in the inbox for later.
 fn Worker.take_arrivals(edit self) -> Bool {
+  claim if succeeds { Worker.finish never failed }
+
   var took_all = true
   for (name, stat) in @home.scenes(:inbox) {
     // A second file of the same name has to wait until the first is settled or withdrawn.
